@@ -1,0 +1,19 @@
+# Notes
+
+## Open questions
+SPEC.md leaves these open. Each says what the server does until the owner decides.
+- **What are the grades?** A difference of up to 2% is `excellent`, up to 5% `good`, up to 8% `fair`, and anything more `poor`.
+- **What form has a rating curve?** It's a table of points, joined by straight lines. It isn't extended past its ends, so a measurement at a stage outside the table gets a number but no grade.
+- **When does a rating's date begin?** At midnight UTC. A rating can start at a full timestamp instead, such as local midnight.
+- **What if two ratings have the same start?** The one that was added later is used, so the office can correct a mistake.
+- **Does a backdated rating change earlier grades?** No. Only later filings use it.
+- **Where do sites come from?** A site begins with its first rating or measurement, so a mistyped code begins a new site.
+- **Who may do what?** Everyone signs in with a token. Anyone may file, and only the office may add ratings and read.
+
+## Rules that must always hold
+1. Each site's numbers start at one, with no gap and no repeat, however many tablets file at once.
+2. A number that I was given stays with my measurement, even after a crash or a restart, and its entry never changes.
+3. My measurement is graded against the rating with the latest start that isn't after its time, and against none if there's none.
+4. A grade depends only on the absolute percentage difference, and a larger difference never earns a better grade.
+5. If I lose a reply and send my measurement again, it isn't entered twice.
+6. Only the office can add a rating.
