@@ -1,5 +1,5 @@
 // These tests run the real main on a simulated network, disk and clock.
-import server/scenarios { kill, power_loss, send_sigterm, start, write_bytes }
+import server/scenarios { kill, power_loss, send_sigterm, start, write_bytes, write_bytes_until }
 
 with scenarios
 
@@ -11,6 +11,18 @@ fn with_server(scene: fn()) {
 // there wasn't one.
 fn send(connection: Str, request: Str) -> Text {
   write_bytes(connection, "{request}\n", 10s).bytes().utf8_lossy().trim_end()
+}
+
+// Sends the requests together, and returns a line for each. Each waits for the disk in turn, so
+// there are pauses between the replies, at which `send` would stop reading.
+fn send_all(connection: Str, requests: [Text]) -> List<Text> {
+  reply = write_bytes_until(
+    connection,
+    requests.join("\n") + "\n",
+    1m,
+    so_far => so_far.bytes().count(byte => byte == '\n') == requests.size,
+  )
+  reply.bytes().utf8_lossy().lines().map(line => "{line}")
 }
 
 test "each site has its own numbers, and a rejected filing takes none" {
@@ -48,5 +60,36 @@ test "a line that isn't a command closes the connection, and the lines after it 
 test "a line that's too long is rejected" {
   with_server(() => {
     expect send("ann", "FILE {"A".repeat(70_000)}") == "ERR line_too_long"
+  })
+}
+
+test "the register lists a site's measurements in the order of their numbers" {
+  with_server(() => {
+    expect send("office", "REGISTER AVON") == "OK 0"
+    expect send("ann", "FILE AVON 2026-05-01T12:00:00+02:00 1.5 10") == "OK 1"
+    expect send("ann", "FILE AVON 2026-04-01T10:00:00Z -0.02 0.0005") == "OK 2"
+
+    expect send("office", "REGISTER AVON") == """
+      OK 2
+      1 2026-05-01T10:00:00.000Z 1.500 10.0000
+      2 2026-04-01T10:00:00.000Z -0.020 0.0005
+      """
+    expect send("office", "REGISTER AVON 1") == "OK 1\n2 2026-04-01T10:00:00.000Z -0.020 0.0005"
+    expect send("office", "REGISTER AVON {each(2, 3)}") == "OK 0"
+  })
+}
+
+test "a register of several pages is listed whole" {
+  with_server(() => {
+    filings = List.filled_by(600, i => "FILE AVON 2026-05-01T10:00:00Z 1 {i + 1}")
+    expect send_all("ann", filings).size == 600
+
+    for after in [0, 88, 343, 344] {
+      lines = send("office", "REGISTER AVON {after}").lines()
+      expect lines[0] == "OK {600 - after}" and lines.size == 601 - after
+      for at in 1..lines.size {
+        expect lines[at].starts_with("{after + at} 2026-05-01T10:00:00.000Z 1.000 {after + at}.0")
+      }
+    }
   })
 }

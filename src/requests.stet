@@ -1,8 +1,10 @@
 // Parses a line into a request. README.md describes the protocol.
 import time
 import ./site { Measurement }
-import ./state { Command }
+import ./state { Command, Query }
 import ./units { CubicMetresPerSecond, Discharge, Metres, SiteCode, Stage }
+
+pub type Request = command(Command) | list(Query)
 
 // Why a request was rejected. The client gets "ERR" and the case's name.
 pub type Rejection =
@@ -12,18 +14,31 @@ pub type Rejection =
   | bad_time
   | bad_stage
   | bad_discharge
+  | bad_number
 
-pub fn parse(line: [u8]) -> Command {
+pub fn parse(line: [u8]) -> Request {
   text = line.utf8() else fail Rejection.unknown_command
   match text.words().list() {
-    ["FILE", code, taken_at, stage, discharge] => :file(parse_site(code), Measurement {
-      taken_at: parse_time(taken_at),
-      stage: parse_stage(stage),
-      discharge: parse_discharge(discharge),
-    })
-    ["FILE", ..] => fail Rejection.wrong_argument_count
+    ["FILE", code, taken_at, stage, discharge] =>
+      :command(:file(parse_site(code), parse_measurement(taken_at, stage, discharge)))
+    ["REGISTER", code] => :list(Query { code: parse_site(code), skip: 0 })
+    ["REGISTER", code, after] => :list(Query { code: parse_site(code), skip: parse_number(after) })
+    ["FILE" | "REGISTER", ..] => fail Rejection.wrong_argument_count
     else => fail Rejection.unknown_command
   }
+}
+
+fn parse_measurement(taken_at: Str, stage: Str, discharge: Str) -> Measurement {
+  Measurement {
+    taken_at: parse_time(taken_at),
+    stage: parse_stage(stage),
+    discharge: parse_discharge(discharge),
+  }
+}
+
+fn parse_number(word: Str) -> Size {
+  number = word.to_int() else fail Rejection.bad_number
+  Size.of(number) else fail Rejection.bad_number
 }
 
 fn parse_site(word: Str) -> SiteCode {

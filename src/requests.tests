@@ -6,6 +6,8 @@ expect parse([0xff]) fails :unknown_command
 expect parse("FILE A 2026-05-01T10:00:00Z 1") fails :wrong_argument_count
 expect parse("FILE A/1 2026-05-01T10:00:00Z 1 1") fails :bad_site
 expect parse("FILE {"A".repeat(65)} 2026-05-01T10:00:00Z 1 1") fails :bad_site
+expect parse("REGISTER") fails :wrong_argument_count
+expect parse("REGISTER A -1") fails :bad_number
 
 test "a measurement needs a real time, with its offset" {
   taken_at = each("2026-05-01", "2026-05-01T10:00:00", "2026-02-30T10:00:00Z")

@@ -18,9 +18,15 @@ pub type Receipt = filed(Entry)
 // The engine needs a type for refusals, though every command that parses is accepted.
 pub data Refusal {}
 
-// There are no queries yet.
-pub data Query {}
-pub data Page {}
+// Asks for a page of a listing, which starts after its first `skip` items. Listings only grow at
+// the end, so pages that are read at different times fit together.
+pub data Query { code: SiteCode, skip: Size }
+
+// `remaining` counts the items from the start of this page to the end of the listing.
+pub data Page { entries: List<Entry>, remaining: Size }
+
+// Other callers wait while the engine copies a page, so pages are small.
+const entries_per_page = 256
 
 pub fn State.new() -> State { State {} }
 
@@ -30,4 +36,8 @@ pub fn State.execute(edit self, command: Command) -> Receipt fails Refusal {
   }
 }
 
-pub fn State.look_up(self, _query: Query) -> Page { Page {} }
+pub fn State.look_up(self, query: Query) -> Page {
+  site = @sites.get(query.code) else return Page { entries: [], remaining: 0 }
+  rest = site.register[min(query.skip, site.register.size)..]
+  Page { entries: copy rest.first_items(entries_per_page), remaining: rest.size }
+}

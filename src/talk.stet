@@ -1,10 +1,11 @@
-// Handles one connection. A command gets its reply only once it's safely on disk.
+// Handles one connection. A reply only tells of what's safely on disk.
 import error
 import net
 import server/listener
 import server/state_machine
+import ./replies
 import ./requests { Rejection }
-import ./state { Command, Engine, Refusal }
+import ./state { Command, Engine, Query, Receipt, Refusal }
 
 const max_line_size = 64 << 10
 
@@ -18,29 +19,53 @@ pub fn handle_connection(edit connection: listener.Connection) {
   loop {
     connection.mark_idle()  // A shutdown doesn't wait for a connection that is between requests.
     line = connection.read_line(max_line_size)
-    reply = execute(requests.parse(line)) catch e {
+    respond(edit connection, line) catch e {
       match e {
-        // The client may be speaking another protocol, so its later lines mustn't run as commands.
-        Rejection(:unknown_command) => return connection.send("ERR unknown_command\n")
-        Rejection(reason) => "ERR {reason.name}"
+        Rejection(reason) => {
+          connection.send("ERR {reason.name}\n")
+
+          // The client may be speaking another protocol, so its later lines mustn't be run.
+          if reason is :unknown_command { return }
+        }
         error.Error(failure) => {
           Log.line("can't carry out a request: {failure}")
-          "ERR try_again"
+          connection.send("ERR try_again\n")
         }
+        listener.EndReason(reason) => fail reason
       }
     }
-
-    connection.send("{reply}\n")
   }
 }
 
-fn execute(command: Command) -> Text {
-  receipt = state_machine.execute(Engine, command) catch Refusal(_) {
-    panic("no command is refused")
+fn respond(edit connection: listener.Connection, line: [u8]) {
+  match requests.parse(line) {
+    :command(command) => connection.send(replies.receipt_line(execute(command)))
+    :list(query) => send_listing(edit connection, query)
   }
+}
 
-  match receipt {
-    :filed(entry) => "OK {entry.number}"
+fn execute(command: Command) -> Receipt {
+  state_machine.execute(Engine, command) catch Refusal(_) { panic("no command is refused") }
+}
+
+// Sends a count, and then that many lines. It holds one page at a time, however long the listing
+// is, and leaves out whatever is added after the first page was read.
+fn send_listing(edit connection: listener.Connection, query: Query) {
+  var page = state_machine.look_up(Engine, query), sent = 0
+  count = page.remaining
+  connection.send("OK {count}\n")
+  loop {
+    lines = replies.page_lines(page)
+    wanted = lines.first_items(count - sent)
+    connection.send(wanted.join(""))
+    sent += wanted.size
+    if sent == count { return }
+
+    page = state_machine.look_up(Engine, Query { ..query, skip: query.skip + sent }) catch e {
+      // An ERR line here would be counted as part of the listing.
+      Log.line("can't finish a listing: {e}")
+      fail listener.EndReason.aborted
+    }
   }
 }
 
