@@ -27,16 +27,16 @@ fn send_all(connection: Str, requests: [Text]) -> List<Text> {
 
 test "each site has its own numbers, and a rejected filing takes none" {
   with_server(() => {
-    expect send("ann", "FILE AVON 2026-05-01T10:00:00Z 1 10") == "OK 1"
-    expect send("ann", "FILE TAY 2026-05-01T11:00:00Z 1 10") == "OK 1"
+    expect send("ann", "FILE AVON 2026-05-01T10:00:00Z 1 10") == "OK 1 unrated - - -"
+    expect send("ann", "FILE TAY 2026-05-01T11:00:00Z 1 10") == "OK 1 unrated - - -"
     expect send("bo", "FILE AVON 2026-05-01T12:00:00Z 1 -10") == "ERR bad_discharge"
-    expect send("bo", "FILE avon 2026-05-01T09:00:00Z 1 10") == "OK 2"
+    expect send("bo", "FILE avon 2026-05-01T09:00:00Z 1 10") == "OK 2 unrated - - -"
   })
 }
 
 test "numbering carries on however the server ended" {
   with_server(() => {
-    expect send("before", "FILE AVON 2026-05-01T10:00:00Z 1 10") == "OK 1"
+    expect send("before", "FILE AVON 2026-05-01T10:00:00Z 1 10") == "OK 1 unrated - - -"
     match each(0..3) {
       0 => send_sigterm()
       1 => kill()
@@ -44,7 +44,7 @@ test "numbering carries on however the server ended" {
     }
 
     start([])
-    expect send("after", "FILE AVON 2026-05-01T11:00:00Z 1 10") == "OK 2"
+    expect send("after", "FILE AVON 2026-05-01T11:00:00Z 1 10") == "OK 2 unrated - - -"
   })
 }
 
@@ -53,7 +53,7 @@ test "a line that isn't a command closes the connection, and the lines after it 
     reply = write_bytes("stranger", "HELLO\nFILE AVON 2026-05-01T10:00:00Z 1 10\n", 1s)
     expect reply.bytes() == "ERR unknown_command\n"
     expect reply.is_closed()
-    expect send("ann", "FILE AVON 2026-05-01T11:00:00Z 1 10") == "OK 1"
+    expect send("ann", "FILE AVON 2026-05-01T11:00:00Z 1 10") == "OK 1 unrated - - -"
   })
 }
 
@@ -66,15 +66,16 @@ test "a line that's too long is rejected" {
 test "the register lists a site's measurements in the order of their numbers" {
   with_server(() => {
     expect send("office", "REGISTER AVON") == "OK 0"
-    expect send("ann", "FILE AVON 2026-05-01T12:00:00+02:00 1.5 10") == "OK 1"
-    expect send("ann", "FILE AVON 2026-04-01T10:00:00Z -0.02 0.0005") == "OK 2"
+    expect send("ann", "FILE AVON 2026-05-01T12:00:00+02:00 1.5 10") == "OK 1 unrated - - -"
+    expect send("ann", "FILE AVON 2026-04-01T10:00:00Z -0.02 0.0005") == "OK 2 unrated - - -"
 
     expect send("office", "REGISTER AVON") == """
       OK 2
-      1 2026-05-01T10:00:00.000Z 1.500 10.0000
-      2 2026-04-01T10:00:00.000Z -0.020 0.0005
+      1 2026-05-01T10:00:00.000Z 1.500 10.0000 unrated - - -
+      2 2026-04-01T10:00:00.000Z -0.020 0.0005 unrated - - -
       """
-    expect send("office", "REGISTER AVON 1") == "OK 1\n2 2026-04-01T10:00:00.000Z -0.020 0.0005"
+    expect send("office", "REGISTER AVON 1")
+      == "OK 1\n2 2026-04-01T10:00:00.000Z -0.020 0.0005 unrated - - -"
     expect send("office", "REGISTER AVON {each(2, 3)}") == "OK 0"
   })
 }
@@ -91,5 +92,29 @@ test "a register of several pages is listed whole" {
         expect lines[at].starts_with("{after + at} 2026-05-01T10:00:00.000Z 1.000 {after + at}.0")
       }
     }
+  })
+}
+
+test "a filing is graded by the rating in force when it was taken, and keeps its grade" {
+  with_server(() => {
+    expect send("office", "RATE AVON 2026-01-01 0:0 1:10 2:50") == "OK 1"
+    expect send("office", "RATE AVON 2026-06-01 0:0 2:24") == "OK 2"
+    expect send("ann", "FILE AVON 2026-06-01T00:00:00Z 1 11.4") == "OK 1 good 2 12.0000 -5.00%"
+    expect send("ann", "FILE AVON 2026-05-31T23:59:59Z 1 11.4") == "OK 2 poor 1 10.0000 14.00%"
+    expect send("ann", "FILE AVON 2025-12-31T23:59:59Z 1 11.4") == "OK 3 unrated - - -"
+    expect send("ann", "FILE AVON 2026-07-01T00:00:00Z 3 90") == "OK 4 off_curve 2 - -"
+    expect send("ann", "FILE AVON 2026-08-01T00:00:00Z 0 0.1") == "OK 5 poor 2 0.0000 -"
+    expect send("ann", "FILE TAY 2026-07-01T00:00:00Z 1 12") == "OK 1 unrated - - -"
+
+    register = send("office", "REGISTER AVON")
+    expect register.lines()[1] == "1 2026-06-01T00:00:00.000Z 1.000 11.4000 good 2 12.0000 -5.00%"
+
+    // This corrects rating 2, for later filings only.
+    expect send("office", "RATE AVON 2026-06-01 0:0 2:22.8") == "OK 3"
+    send_sigterm()
+    start([])
+    expect send("office-2", "REGISTER AVON") == register
+    expect send("ann-2", "FILE AVON 2026-06-02T00:00:00Z 1 11.4")
+      == "OK 6 excellent 3 11.4000 0.00%"
   })
 }

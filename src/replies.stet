@@ -1,16 +1,30 @@
 // Writes the lines of replies. README.md describes the protocol.
-import ./site { Entry }
+import ./ratings { Assessment }
+import ./site { Entry, Measurement }
 import ./state { Page, Receipt }
 
 pub fn receipt_line(receipt: Receipt) -> Text {
   match receipt {
-    :filed(entry) => "OK {entry.number}\n"
+    :filed(entry) => "OK {entry.number} {assessment_words(entry.assessment)}\n"
+    :rated(number) => "OK {number}\n"
   }
 }
 
 pub fn page_lines(page: Page) -> List<Text> { page.entries.map(entry_line) }
 
 fn entry_line(entry: Entry) -> Text {
-  measurement = entry.measurement
-  "{entry.number} {measurement.taken_at} {measurement.stage} {measurement.discharge}\n"
+  Measurement { taken_at, stage, discharge } = entry.measurement
+  "{entry.number} {taken_at} {stage} {discharge} {assessment_words(entry.assessment)}\n"
+}
+
+// GRADE RATING EXPECTED DIFFERENCE, with a dash for each that the measurement doesn't have.
+fn assessment_words(assessment: Assessment) -> Text {
+  match assessment {
+    :unrated => "unrated - - -"
+    :off_curve(rating) => "off_curve {rating} - -"
+    :graded(rating, comparison) => {
+      difference = if comparison.difference is some(percent) { "{percent}%" } else { "-" }
+      "{comparison.grade.name} {rating} {comparison.expected} {difference}"
+    }
+  }
 }

@@ -1,5 +1,7 @@
 // Parses a line into a request. README.md describes the protocol.
 import time
+import ./curve { Curve, Point }
+import ./ratings { Rating }
 import ./site { Measurement }
 import ./state { Command, Query }
 import ./units { CubicMetresPerSecond, Discharge, Metres, SiteCode, Stage }
@@ -14,16 +16,19 @@ pub type Rejection =
   | bad_time
   | bad_stage
   | bad_discharge
+  | bad_curve
   | bad_number
 
 pub fn parse(line: [u8]) -> Request {
   text = line.utf8() else fail Rejection.unknown_command
-  match text.words().list() {
+  words = text.words().list()
+  match words {
     ["FILE", code, taken_at, stage, discharge] =>
       :command(:file(parse_site(code), parse_measurement(taken_at, stage, discharge)))
+    ["RATE", code, start, ..] => :command(:rate(parse_site(code), parse_rating(start, words[3..])))
     ["REGISTER", code] => :list(Query { code: parse_site(code), skip: 0 })
     ["REGISTER", code, after] => :list(Query { code: parse_site(code), skip: parse_number(after) })
-    ["FILE" | "REGISTER", ..] => fail Rejection.wrong_argument_count
+    ["FILE" | "RATE" | "REGISTER", ..] => fail Rejection.wrong_argument_count
     else => fail Rejection.unknown_command
   }
 }
@@ -34,6 +39,22 @@ fn parse_measurement(taken_at: Str, stage: Str, discharge: Str) -> Measurement {
     stage: parse_stage(stage),
     discharge: parse_discharge(discharge),
   }
+}
+
+fn parse_rating(start: Str, points: [Str]) -> Rating {
+  curve = Curve.through(points.map(parse_point)) else fail Rejection.bad_curve
+  Rating { start: parse_start(start), curve }
+}
+
+// A point is written as STAGE:DISCHARGE.
+fn parse_point(word: Str) -> Point {
+  (stage, rest) = word.cut(':')
+  discharge = rest else fail Rejection.bad_curve
+  Point { stage: parse_stage(stage), discharge: parse_discharge(discharge) }
+}
+
+fn parse_start(word: Str) -> Moment {
+  if time.Date.parse(word) is some(date) { date.start_of_day() } else { parse_time(word) }
 }
 
 fn parse_number(word: Str) -> Size {

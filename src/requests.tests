@@ -21,3 +21,15 @@ test "a number that's out of range or too precise is rejected, and never rounded
   discharge = each("1000000.0001", "-0.0001", "1.00001", "1e999")
   expect parse("FILE A 2026-05-01T10:00:00Z 1 {discharge}") fails :bad_discharge
 }
+
+expect parse("RATE A 2026-05-01 0:0 1:5") == parse("RATE A 2026-05-01T12:00:00+12:00 0:0 1:5")
+expect parse("RATE A") fails :wrong_argument_count
+expect parse("RATE A 2026-02-30 0:0 1:5") fails :bad_time
+expect parse("RATE A 2026-05-01 0:0 x:5") fails :bad_stage
+expect parse("RATE A 2026-05-01 0:0 1:5:6") fails :bad_discharge
+
+test "a rating needs a whole curve" {
+  expect parse(
+    "RATE A 2026-05-01 {each("", "0:0", "0:0 1", "1:0 0:5", "0:5 1:0")}"
+  ) fails :bad_curve
+}

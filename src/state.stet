@@ -2,6 +2,7 @@
 // before it answers. A restart runs the logged commands again.
 import bytes { Bytes }
 import server/state_machine
+import ./ratings { Rating }
 import ./site { Entry, Measurement, Site }
 import ./units { SiteCode }
 
@@ -10,10 +11,13 @@ pub shared port Engine = state_machine.Machine<State, Command, Query, Receipt, R
 pub type State { sites: Map<SiteCode, Site> = Map() }
 pub State is Bytes
 
-pub type Command = file(code: SiteCode, measurement: Measurement)
+pub type Command =
+  | file(code: SiteCode, measurement: Measurement)
+  | rate(code: SiteCode, rating: Rating)
+
 pub Command is Bytes
 
-pub type Receipt = filed(Entry)
+pub type Receipt = filed(Entry) | rated(number: Int)
 
 // The engine needs a type for refusals, though every command that parses is accepted.
 pub data Refusal {}
@@ -33,6 +37,7 @@ pub fn State.new() -> State { State {} }
 pub fn State.execute(edit self, command: Command) -> Receipt fails Refusal {
   match command {
     :file(code, measurement) => :filed(@sites.get_or_insert(code, Site()).file(measurement))
+    :rate(code, rating) => :rated(@sites.get_or_insert(code, Site()).add_rating(rating))
   }
 }
 
