@@ -1,13 +1,14 @@
 // gauging --listen HOST:PORT --data FOLDER
 //
 // Numbers and grades discharge measurements, and keeps each site's register. README.md describes
-// the protocol.
+// the protocol, and the settings TOKENS and OFFICE.
 import cli
 import net
 import system
 import server/config
 import server/listener
 import server/state_machine
+import ./access { Staff }
 import ./state { Engine, State }
 import ./talk
 
@@ -16,13 +17,13 @@ data Options is cli.Cli {
   data: cli.File,       // the folder that holds the ratings and registers
 }
 
-fn serve(address: net.Address) {
+fn serve(address: net.Address, staff: Staff) {
   has_listened = listener.serve(
     address.host,
     address.port,
     talk.options,
     port => Console.line("listening on {address.line_with_port(port)}"),
-    connection => talk.handle_connection(edit connection),
+    connection => talk.handle_connection(edit connection, staff),
     talk.send_goodbye,
   )
   if not has_listened { fail config.exit_error(1, "the listener didn't start") }
@@ -33,6 +34,7 @@ fn serve(address: net.Address) {
 fn main() {
   system.private_file_modes()  // so that this machine's other users can't read what it saves
   options = cli.read<Options>("gauging")
+  staff = Staff.from_env()
   config.reserve_port(options.listen.host, options.listen.port)
   with Engine = state_machine.new() {
     state_machine.run(
@@ -41,7 +43,7 @@ fn main() {
       State.new,
       execute: State.execute,
       look_up: State.look_up,
-      serve: () => serve(options.listen),
+      serve: () => serve(options.listen, staff),
     )
   }
 }

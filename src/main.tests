@@ -1,10 +1,35 @@
 // These tests run the real main on a simulated network, disk and clock.
-import server/scenarios { kill, power_loss, send_sigterm, start, write_bytes, write_bytes_until }
+import server/scenarios {
+  checkpoint, close, kill, power_loss, send_sigterm, start, write_bytes, write_bytes_until,
+}
 
 with scenarios
 
+const names: [Str] = ["ann", "bo", "office"]
+
+fn token_of(name: Str) -> Text { "{name}-0123456789abcdef" }
+
+// Starts the server, with a connection for each name that is signed in under that name.
 fn with_server(scene: fn()) {
-  scenarios.run(main, settings: ["--listen", "127.0.0.1:8090", "--data", "data"], scene)
+  tokens = names.map(name => "{name}:{token_of(name)}").join(",")
+  scenarios.run(
+    main,
+    settings: ["--listen", "127.0.0.1:8090", "--data", "data", "TOKENS={tokens}", "OFFICE=office"],
+    () => {
+      sign_everyone_in()
+      scene()
+    },
+  )
+}
+
+fn sign_everyone_in() {
+  for name in names { expect send(name, "AUTH {token_of(name)}") == "OK {name}" }
+}
+
+// Replaces the connections that were lost when the server stopped.
+fn reconnect() {
+  for name in names { close(name) }
+  sign_everyone_in()
 }
 
 // Sends a request on the named connection, which stays open. Returns the reply, which is empty if
@@ -36,7 +61,7 @@ test "each site has its own numbers, and a rejected filing takes none" {
 
 test "numbering carries on however the server ended" {
   with_server(() => {
-    expect send("before", "FILE AVON 2026-05-01T10:00:00Z 1 10") == "OK 1 unrated - - -"
+    expect send("ann", "FILE AVON 2026-05-01T10:00:00Z 1 10") == "OK 1 unrated - - -"
     match each(0..3) {
       0 => send_sigterm()
       1 => kill()
@@ -44,13 +69,14 @@ test "numbering carries on however the server ended" {
     }
 
     start([])
-    expect send("after", "FILE AVON 2026-05-01T11:00:00Z 1 10") == "OK 2 unrated - - -"
+    reconnect()
+    expect send("ann", "FILE AVON 2026-05-01T11:00:00Z 1 10") == "OK 2 unrated - - -"
   })
 }
 
 test "a line that isn't a command closes the connection, and the lines after it aren't run" {
   with_server(() => {
-    reply = write_bytes("stranger", "HELLO\nFILE AVON 2026-05-01T10:00:00Z 1 10\n", 1s)
+    reply = write_bytes("bo", "HELLO\nFILE AVON 2026-05-01T10:00:00Z 1 10\n", 1s)
     expect reply.bytes() == "ERR unknown_command\n"
     expect reply.is_closed()
     expect send("ann", "FILE AVON 2026-05-01T11:00:00Z 1 10") == "OK 1 unrated - - -"
@@ -71,11 +97,11 @@ test "the register lists a site's measurements in the order of their numbers" {
 
     expect send("office", "REGISTER AVON") == """
       OK 2
-      1 2026-05-01T10:00:00.000Z 1.500 10.0000 unrated - - -
-      2 2026-04-01T10:00:00.000Z -0.020 0.0005 unrated - - -
+      1 ann 2026-05-01T10:00:00.000Z 1.500 10.0000 unrated - - -
+      2 ann 2026-04-01T10:00:00.000Z -0.020 0.0005 unrated - - -
       """
     expect send("office", "REGISTER AVON 1")
-      == "OK 1\n2 2026-04-01T10:00:00.000Z -0.020 0.0005 unrated - - -"
+      == "OK 1\n2 ann 2026-04-01T10:00:00.000Z -0.020 0.0005 unrated - - -"
     expect send("office", "REGISTER AVON {each(2, 3)}") == "OK 0"
   })
 }
@@ -89,7 +115,9 @@ test "a register of several pages is listed whole" {
       lines = send("office", "REGISTER AVON {after}").lines()
       expect lines[0] == "OK {600 - after}" and lines.size == 601 - after
       for at in 1..lines.size {
-        expect lines[at].starts_with("{after + at} 2026-05-01T10:00:00.000Z 1.000 {after + at}.0")
+        expect lines[at].starts_with(
+          "{after + at} ann 2026-05-01T10:00:00.000Z 1.000 {after + at}.0"
+        )
       }
     }
   })
@@ -107,14 +135,43 @@ test "a filing is graded by the rating in force when it was taken, and keeps its
     expect send("ann", "FILE TAY 2026-07-01T00:00:00Z 1 12") == "OK 1 unrated - - -"
 
     register = send("office", "REGISTER AVON")
-    expect register.lines()[1] == "1 2026-06-01T00:00:00.000Z 1.000 11.4000 good 2 12.0000 -5.00%"
+    expect register.lines()[1]
+      == "1 ann 2026-06-01T00:00:00.000Z 1.000 11.4000 good 2 12.0000 -5.00%"
 
     // This corrects rating 2, for later filings only.
     expect send("office", "RATE AVON 2026-06-01 0:0 2:22.8") == "OK 3"
     send_sigterm()
     start([])
-    expect send("office-2", "REGISTER AVON") == register
-    expect send("ann-2", "FILE AVON 2026-06-02T00:00:00Z 1 11.4")
-      == "OK 6 excellent 3 11.4000 0.00%"
+    reconnect()
+    expect send("office", "REGISTER AVON") == register
+    expect send("ann", "FILE AVON 2026-06-02T00:00:00Z 1 11.4") == "OK 6 excellent 3 11.4000 0.00%"
+  })
+}
+
+test "nothing is run for a client that hasn't signed in" {
+  with_server(() => {
+    (first_line, error) = each(("AUTH ann-guess", "bad_token"), ("REGISTER AVON", "sign_in_first"))
+    reply = write_bytes("stranger", "{first_line}\nFILE AVON 2026-05-01T10:00:00Z 1 10\n", 1s)
+    expect reply.bytes() == "ERR {error}\n"
+    expect reply.is_closed()
+    expect send("office", "REGISTER AVON") == "OK 0"
+  })
+}
+
+test "only the office can add a rating or read, and anyone can file" {
+  with_server(() => {
+    expect send("ann", "RATE AVON 2026-01-01 0:0 1:10") == "ERR office_only"
+    expect send("ann", "REGISTER AVON") == "ERR office_only"
+    expect send("ann", "FILE AVON 2026-05-01T10:00:00Z 1 10") == "OK 1 unrated - - -"
+    expect send("office", "FILE AVON 2026-05-01T11:00:00Z 1 10") == "OK 2 unrated - - -"
+  })
+}
+
+test "the server doesn't start with staff that are set up wrongly" {
+  with_server(() => {
+    send_sigterm()
+    since = checkpoint()
+    start([each("OFFICE=nobody", "OFFICE=", "TOKENS=office:0123456789abcdef,a b:fedcba9876543210")])
+    expect since.exit_codes() == [2]
   })
 }

@@ -13,8 +13,8 @@ pub fn receipt_line(receipt: Receipt) -> Text {
 pub fn page_lines(page: Page) -> List<Text> { page.entries.map(entry_line) }
 
 fn entry_line(entry: Entry) -> Text {
-  Measurement { taken_at, stage, discharge } = entry.measurement
-  "{entry.number} {taken_at} {stage} {discharge} {assessment_words(entry.assessment)}\n"
+  Measurement { hydrographer, taken_at, stage, discharge } = entry.measurement
+  "{entry.number} {hydrographer} {taken_at} {stage} {discharge} {assessment_words(entry.assessment)}\n"
 }
 
 // GRADE RATING EXPECTED DIFFERENCE, with a dash for each that the measurement doesn't have.

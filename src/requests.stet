@@ -18,13 +18,21 @@ pub type Rejection =
   | bad_discharge
   | bad_curve
   | bad_number
+  | office_only
 
-pub fn parse(line: [u8]) -> Request {
+// Returns the token of an AUTH line, which begins every connection.
+pub fn parse_sign_in(line: [u8]) -> Str? {
+  ["AUTH", token] = (try line.utf8()).words().list() else return none
+  token
+}
+
+// `sender` is the name that the client signed in with.
+pub fn parse(sender: Str, line: [u8]) -> Request {
   text = line.utf8() else fail Rejection.unknown_command
   words = text.words().list()
   match words {
     ["FILE", code, taken_at, stage, discharge] =>
-      :command(:file(parse_site(code), parse_measurement(taken_at, stage, discharge)))
+      :command(:file(parse_site(code), parse_measurement(sender, taken_at, stage, discharge)))
     ["RATE", code, start, ..] => :command(:rate(parse_site(code), parse_rating(start, words[3..])))
     ["REGISTER", code] => :list(Query { code: parse_site(code), skip: 0 })
     ["REGISTER", code, after] => :list(Query { code: parse_site(code), skip: parse_number(after) })
@@ -33,8 +41,9 @@ pub fn parse(line: [u8]) -> Request {
   }
 }
 
-fn parse_measurement(taken_at: Str, stage: Str, discharge: Str) -> Measurement {
+fn parse_measurement(sender: Str, taken_at: Str, stage: Str, discharge: Str) -> Measurement {
   Measurement {
+    hydrographer: sender,
     taken_at: parse_time(taken_at),
     stage: parse_stage(stage),
     discharge: parse_discharge(discharge),

@@ -3,7 +3,7 @@ import bytes { Bytes }
 import ./ratings { Assessment, Rating }
 import ./units { Discharge, Stage }
 
-pub data Measurement { taken_at: Moment, stage: Stage, discharge: Discharge }
+pub data Measurement { hydrographer: Text, taken_at: Moment, stage: Stage, discharge: Discharge }
 pub data Entry { number: Int, measurement: Measurement, assessment: Assessment }
 
 pub type Site { pub readonly ratings: List<Rating> = [], pub readonly register: List<Entry> = [] }

@@ -3,11 +3,13 @@ import error
 import net
 import server/listener
 import server/state_machine
+import ./access { Caller, Staff }
 import ./replies
 import ./requests { Rejection }
 import ./state { Command, Engine, Query, Receipt, Refusal }
 
-const max_line_size = 64 << 10
+const max_sign_in_size = 1 << 10
+const max_line_size = 64 << 10  // A rating of a few thousand points fits.
 
 pub const options: listener.Options = listener.Options {
   idle_timeout: 5m,
@@ -15,11 +17,12 @@ pub const options: listener.Options = listener.Options {
   shutdown_timeout: 4s,
 }
 
-pub fn handle_connection(edit connection: listener.Connection) {
+pub fn handle_connection(edit connection: listener.Connection, staff: Staff) {
+  caller = sign_in(edit connection, staff) else return
   loop {
     connection.mark_idle()  // A shutdown doesn't wait for a connection that is between requests.
     line = connection.read_line(max_line_size)
-    respond(edit connection, line) catch e {
+    respond(edit connection, caller, line) catch e {
       match e {
         Rejection(reason) => {
           connection.send("ERR {reason.name}\n")
@@ -37,8 +40,35 @@ pub fn handle_connection(edit connection: listener.Connection) {
   }
 }
 
-fn respond(edit connection: listener.Connection, line: [u8]) {
-  match requests.parse(line) {
+// Reads the connection's first line and replies to it. Returns none unless it has a valid token.
+fn sign_in(edit connection: listener.Connection, staff: Staff) -> Caller? {
+  connection.mark_idle()
+  line = connection.read_line(max_sign_in_size)
+  token = requests.parse_sign_in(line) else {
+    connection.send("ERR sign_in_first\n")
+    return none
+  }
+
+  match staff.sign_in(connection.socket, token) {
+    :valid(caller) => {
+      connection.send("OK {caller.name}\n")
+      return caller
+    }
+    :invalid => connection.send("ERR bad_token\n")
+    :try_later => connection.send("ERR try_again\n")
+  }
+
+  none
+}
+
+fn respond(edit connection: listener.Connection, caller: Caller, line: [u8]) {
+  // **Access.** Outside the office, a caller can only file, and can't read.
+  claim before execute(command) { caller.is_office or command is :file(_, _) }
+  claim if not caller.is_office { state_machine.look_up never called }
+
+  request = requests.parse(caller.name, line)
+  if not caller.is_office and request is not :command(:file(_, _)) { fail Rejection.office_only }
+  match request {
     :command(command) => connection.send(replies.receipt_line(execute(command)))
     :list(query) => send_listing(edit connection, query)
   }
