@@ -175,3 +175,28 @@ test "the server doesn't start with staff that are set up wrongly" {
     expect since.exit_codes() == [2]
   })
 }
+
+test "a measurement that's sent again gets its first reply, even after a new rating and a crash" {
+  with_server(() => {
+    expect send("ann", "FILE AVON 2026-05-01T10:00:00Z 1 10") == "OK 1 unrated - - -"
+    expect send("office", "RATE AVON 2026-01-01 0:0 1:10") == "OK 1"
+    kill()
+    start([])
+    reconnect()
+    expect send("ann", "FILE avon 2026-05-01T11:00:00+01:00 1.0 10.0") == "OK 1 unrated - - -"
+
+    // Someone else's measurement isn't a repeat, and nor is one that differs at all.
+    expect send("bo", "FILE AVON 2026-05-01T10:00:00Z 1 10").starts_with("OK 2 excellent")
+    expect send("ann", "FILE AVON 2026-05-01T10:00:00Z 1 10.0001").starts_with("OK 3 excellent")
+  })
+}
+
+test "a rating that's sent again keeps its number, unless another has replaced it" {
+  with_server(() => {
+    expect send("office", "RATE AVON 2026-01-01 0:0 1:10") == "OK 1"
+    expect send("office", "RATE AVON 2026-06-01 0:0 1:10") == "OK 2"
+    expect send("office", "RATE AVON 2026-01-01 0:0 1:10") == "OK 1"
+    expect send("office", "RATE AVON 2026-01-01 0:0 1:11") == "OK 3"
+    expect send("office", "RATE AVON 2026-01-01 0:0 1:10") == "OK 4"
+  })
+}

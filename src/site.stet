@@ -3,7 +3,7 @@ import bytes { Bytes }
 import ./ratings { Assessment, Rating }
 import ./units { Discharge, Stage }
 
-pub data Measurement { hydrographer: Text, taken_at: Moment, stage: Stage, discharge: Discharge }
+pub data Measurement { taken_at: Moment, stage: Stage, discharge: Discharge, hydrographer: Text }
 pub data Entry { number: Int, measurement: Measurement, assessment: Assessment }
 
 pub type Site { pub readonly ratings: List<Rating> = [], pub readonly register: List<Entry> = [] }
@@ -22,22 +22,39 @@ pub Site is Bytes
 
 pub fn Site.new() -> Site { Site {} }
 
-// Returns the rating's number.
+// Returns the rating's number. One that's already in force at its start isn't added again.
 pub fn Site.add_rating(edit self, rating: Rating) -> Int {
-  claim @ratings == old @ratings + [rating] and result == @ratings.size
+  claim 1 <= result <= @ratings.size and @ratings[result - 1] == rating
+  claim ratings.find_in_force(@ratings, rating.start) == result - 1
+  claim @ratings == old @ratings or @ratings == old @ratings + [rating]
   claim @register == old @register
+
+  if ratings.find_in_force(@ratings, rating.start) is some(at) and @ratings[at] == rating {
+    return at + 1
+  }
 
   @ratings.push(rating)
   @ratings.size
 }
 
-// Gives the measurement the site's next number and its grade, and returns its entry.
+// Gives the measurement the site's next number and its grade, and returns its entry. One that's
+// already in the register gets the entry that it has.
 pub fn Site.file(edit self, measurement: Measurement) -> Entry {
-  claim result.measurement == measurement
-  claim @register == old @register + [result]
-  claim result.assessment
-    == ratings.assess(@ratings, measurement.taken_at, measurement.stage, measurement.discharge)
+  claim result.measurement == measurement and @register.has(result)
   claim @ratings == old @ratings
+
+  // **Repeats.** A measurement that's sent again isn't entered twice, and any other is entered.
+  spec is_repeat = (old @register).any(entry => entry.measurement == measurement)
+  claim @register == if is_repeat { old @register } else { old @register + [result] }
+
+  claim is_repeat
+    or result.assessment
+      == ratings.assess(@ratings, measurement.taken_at, measurement.stage, measurement.discharge)
+
+  // A site gets some thousands of measurements in its life, so this needs no index.
+  if @register.first_where(entry => entry.measurement == measurement) is some(earlier) {
+    return earlier
+  }
 
   assessment =
     ratings.assess(@ratings, measurement.taken_at, measurement.stage, measurement.discharge)
