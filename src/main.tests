@@ -162,6 +162,8 @@ test "only the office can add a rating or read, and anyone can file" {
   with_server(() => {
     expect send("ann", "RATE AVON 2026-01-01 0:0 1:10") == "ERR office_only"
     expect send("ann", "REGISTER AVON") == "ERR office_only"
+    expect send("ann", "RATINGS AVON") == "ERR office_only"
+    expect send("office", "RATINGS AVON") == "OK 0"
     expect send("ann", "FILE AVON 2026-05-01T10:00:00Z 1 10") == "OK 1 unrated - - -"
     expect send("office", "FILE AVON 2026-05-01T11:00:00Z 1 10") == "OK 2 unrated - - -"
   })
@@ -198,5 +200,17 @@ test "a rating that's sent again keeps its number, unless another has replaced i
     expect send("office", "RATE AVON 2026-01-01 0:0 1:10") == "OK 1"
     expect send("office", "RATE AVON 2026-01-01 0:0 1:11") == "OK 3"
     expect send("office", "RATE AVON 2026-01-01 0:0 1:10") == "OK 4"
+  })
+}
+
+test "the office can see the ratings that a register names" {
+  with_server(() => {
+    expect send("office", "RATE AVON 2026-06-01 -0.1:0 1:10 2:50.5") == "OK 1"
+    expect send("office", "RATE AVON 2026-01-01T00:00:00+13:00 0:0 1:9") == "OK 2"
+    expect send("office", "RATINGS avon") == """
+      OK 2
+      1 2026-06-01T00:00:00.000Z -0.100:0.0000 1.000:10.0000 2.000:50.5000
+      2 2025-12-31T11:00:00.000Z 0.000:0.0000 1.000:9.0000
+      """
   })
 }

@@ -1,7 +1,7 @@
 // Writes the lines of replies. README.md describes the protocol.
-import ./ratings { Assessment }
+import ./ratings { Assessment, Rating }
 import ./site { Entry, Measurement }
-import ./state { Page, Receipt }
+import ./state { Item, Receipt }
 
 pub fn receipt_line(receipt: Receipt) -> Text {
   match receipt {
@@ -10,7 +10,17 @@ pub fn receipt_line(receipt: Receipt) -> Text {
   }
 }
 
-pub fn page_lines(page: Page) -> List<Text> { page.entries.map(entry_line) }
+pub fn item_line(item: Item) -> Text {
+  match item {
+    :entry(entry) => entry_line(entry)
+    :rating(number, rating) => rating_line(number, rating)
+  }
+}
+
+fn rating_line(number: Int, rating: Rating) -> Text {
+  points = rating.curve.points.map(point => "{point.stage}:{point.discharge}")
+  "{number} {rating.start} {points.join(" ")}\n"
+}
 
 fn entry_line(entry: Entry) -> Text {
   Measurement { hydrographer, taken_at, stage, discharge } = entry.measurement

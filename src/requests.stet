@@ -34,9 +34,11 @@ pub fn parse(sender: Str, line: [u8]) -> Request {
     ["FILE", code, taken_at, stage, discharge] =>
       :command(:file(parse_site(code), parse_measurement(sender, taken_at, stage, discharge)))
     ["RATE", code, start, ..] => :command(:rate(parse_site(code), parse_rating(start, words[3..])))
-    ["REGISTER", code] => :list(Query { code: parse_site(code), skip: 0 })
-    ["REGISTER", code, after] => :list(Query { code: parse_site(code), skip: parse_number(after) })
-    ["FILE" | "RATE" | "REGISTER", ..] => fail Rejection.wrong_argument_count
+    ["REGISTER", code] => :list(Query { listing: :register, code: parse_site(code), skip: 0 })
+    ["REGISTER", code, after] =>
+      :list(Query { listing: :register, code: parse_site(code), skip: parse_number(after) })
+    ["RATINGS", code] => :list(Query { listing: :ratings, code: parse_site(code), skip: 0 })
+    ["FILE" | "RATE" | "REGISTER" | "RATINGS", ..] => fail Rejection.wrong_argument_count
     else => fail Rejection.unknown_command
   }
 }

@@ -24,10 +24,12 @@ pub data Refusal {}
 
 // Asks for a page of a listing, which starts after its first `skip` items. Listings only grow at
 // the end, so pages that are read at different times fit together.
-pub data Query { code: SiteCode, skip: Size }
+pub data Query { listing: Listing, code: SiteCode, skip: Size }
+pub type Listing = register | ratings
 
 // `remaining` counts the items from the start of this page to the end of the listing.
-pub data Page { entries: List<Entry>, remaining: Size }
+pub data Page { items: List<Item>, remaining: Size }
+pub type Item = entry(Entry) | rating(number: Int, rating: Rating)
 
 // Other callers wait while the engine copies a page, so pages are small.
 const entries_per_page = 256
@@ -42,7 +44,19 @@ pub fn State.execute(edit self, command: Command) -> Receipt fails Refusal {
 }
 
 pub fn State.look_up(self, query: Query) -> Page {
-  site = @sites.get(query.code) else return Page { entries: [], remaining: 0 }
-  rest = site.register[min(query.skip, site.register.size)..]
-  Page { entries: copy rest.first_items(entries_per_page), remaining: rest.size }
+  site = @sites.get(query.code) else return Page { items: [], remaining: 0 }
+  match query.listing {
+    :register => {
+      rest = site.register[min(query.skip, site.register.size)..]
+      items = rest.first_items(entries_per_page).map(entry => Item.entry(entry))
+      Page { items, remaining: rest.size }
+    }
+    :ratings => {
+      rest = site.ratings[min(query.skip, site.ratings.size)..]
+
+      // A rating can have thousands of points, so it gets a page to itself.
+      items = rest.first_items(1).map(rating => Item.rating(query.skip + 1, rating))
+      Page { items, remaining: rest.size }
+    }
+  }
 }

@@ -85,10 +85,9 @@ fn send_listing(edit connection: listener.Connection, query: Query) {
   count = page.remaining
   connection.send("OK {count}\n")
   loop {
-    lines = replies.page_lines(page)
-    wanted = lines.first_items(count - sent)
-    connection.send(wanted.join(""))
-    sent += wanted.size
+    lines = page.items.first_items(count - sent).map(replies.item_line)
+    connection.send(lines.join(""))
+    sent += lines.size
     if sent == count { return }
 
     page = state_machine.look_up(Engine, Query { ..query, skip: query.skip + sent }) catch e {
