@@ -9,6 +9,15 @@ import ./units { SiteCode }
 pub shared port Engine = state_machine.Machine<State, Command, Query, Receipt, Refusal, Page>
 
 pub type State { sites: Map<SiteCode, Site> = Map() }
+  // **Permanence.** No command loses a site, or changes what a number there stands for.
+  claim every method {
+    every code, before in old @sites { @sites.get(code) is some(after) and keeps(before, after) }
+  }
+
+spec fn keeps(before: Site, after: Site) -> Bool {
+  every at, entry in before.register { after.register.get(at) == entry }
+}
+
 pub State is Bytes
 
 pub type Command =
@@ -37,6 +46,15 @@ const entries_per_page = 256
 pub fn State.new() -> State { State {} }
 
 pub fn State.execute(edit self, command: Command) -> Receipt fails Refusal {
+  // A filing is always accepted, and its receipt is an entry for it in its own site's register.
+  claim if command is :file(code, measurement) {
+    succeeds
+      and result is :filed(entry)
+      and entry.measurement == measurement
+      and @sites.get(code) is some(site)
+      and site.register.has(entry)
+  }
+
   match command {
     :file(code, measurement) => :filed(@sites.get_or_insert(code, Site()).file(measurement))
     :rate(code, rating) => :rated(@sites.get_or_insert(code, Site()).add_rating(rating))
