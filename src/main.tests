@@ -1,54 +1,8 @@
-// These tests run the real main on a simulated network, disk and clock.
-import server/scenarios {
-  checkpoint, close, kill, power_loss, send_sigterm, start, write_bytes, write_bytes_until,
-}
+// The protocol, as clients see it. Simultaneous clients are in races.tests.
+import server/scenarios { checkpoint, kill, power_loss, send_sigterm, start, write_bytes }
+import ./clients { reconnect, send, send_all, with_server }
 
 with scenarios
-
-const names: [Str] = ["ann", "bo", "office"]
-
-fn token_of(name: Str) -> Text { "{name}-0123456789abcdef" }
-
-// Starts the server, with a connection for each name that is signed in under that name.
-fn with_server(scene: fn()) {
-  tokens = names.map(name => "{name}:{token_of(name)}").join(",")
-  scenarios.run(
-    main,
-    settings: ["--listen", "127.0.0.1:8090", "--data", "data", "TOKENS={tokens}", "OFFICE=office"],
-    () => {
-      sign_everyone_in()
-      scene()
-    },
-  )
-}
-
-fn sign_everyone_in() {
-  for name in names { expect send(name, "AUTH {token_of(name)}") == "OK {name}" }
-}
-
-// Replaces the connections that were lost when the server stopped.
-fn reconnect() {
-  for name in names { close(name) }
-  sign_everyone_in()
-}
-
-// Sends a request on the named connection, which stays open. Returns the reply, which is empty if
-// there wasn't one.
-fn send(connection: Str, request: Str) -> Text {
-  write_bytes(connection, "{request}\n", 10s).bytes().utf8_lossy().trim_end()
-}
-
-// Sends the requests together, and returns a line for each. Each waits for the disk in turn, so
-// there are pauses between the replies, at which `send` would stop reading.
-fn send_all(connection: Str, requests: [Text]) -> List<Text> {
-  reply = write_bytes_until(
-    connection,
-    requests.join("\n") + "\n",
-    1m,
-    so_far => so_far.bytes().count(byte => byte == '\n') == requests.size,
-  )
-  reply.bytes().utf8_lossy().lines().map(line => "{line}")
-}
 
 test "each site has its own numbers, and a rejected filing takes none" {
   with_server(() => {
