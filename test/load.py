@@ -1,0 +1,101 @@
+#!/usr/bin/env python3
+"""Runs the built server on real sockets, with many tablets, a kill and the longest rating.
+
+The test runner sets PROGRAM and PORT. An argument sets how many measurements each tablet files.
+"""
+import os
+import socket
+import subprocess
+import sys
+import time
+from concurrent.futures import ThreadPoolExecutor
+
+PORT = int(os.environ["PORT"])
+TABLETS = [f"tablet{index}" for index in range(200)]
+FILINGS_EACH = int(sys.argv[1]) if len(sys.argv) > 1 else 50
+MAX_LINE_SIZE = 64 << 10
+
+
+def token_of(name):
+    return f"{name}-0123456789abcdef"
+
+
+def start_server(port):
+    tokens = ",".join(f"{name}:{token_of(name)}" for name in TABLETS + ["office"])
+    return subprocess.Popen(
+        [os.environ["PROGRAM"], "--listen", f"127.0.0.1:{port}", "--data", "data"],
+        env={**os.environ, "TOKENS": tokens, "OFFICE": "office"},
+        stdout=subprocess.PIPE,
+    )
+
+
+class Client:
+    def __init__(self, name):
+        self.socket = socket.create_connection(("127.0.0.1", PORT), timeout=60)
+        self.lines = self.socket.makefile("r")
+        assert self.ask(f"AUTH {token_of(name)}") == ["OK", name]
+
+    def ask(self, request):
+        self.socket.sendall(f"{request}\n".encode())
+        return self.lines.readline().split()
+
+    def listing(self, request):
+        status, count = self.ask(request)
+        assert status == "OK", count
+        return [self.lines.readline().split() for _ in range(int(count))]
+
+
+def file_all(name):
+    """Returns (number, name, discharge) for each of a tablet's filings."""
+    client, receipts = Client(name), []
+    for discharge in range(FILINGS_EACH):
+        reply = client.ask(f"FILE AVON 2026-05-01T10:00:00Z 100 {discharge}")
+        assert reply[0] == "OK" and reply[3:5] == ["1", "100.0000"], reply
+        receipts.append((int(reply[1]), name, discharge))
+    return receipts
+
+
+def add_longest_rating(office):
+    points = [f"{stage}:{stage}" for stage in range(6700)]
+    line = f"RATE AVON 2026-01-01 {' '.join(points)}".ljust(MAX_LINE_SIZE)
+    assert office.ask(line) == ["OK", "1"]
+    [rating] = office.listing("RATINGS AVON")
+    assert len(rating) == 2 + len(points)
+    assert office.ask(line + " ") == ["ERR", "line_too_long"]
+
+
+def check_register(receipts):
+    register = Client("office").listing("REGISTER AVON")
+    assert [(int(entry[0]), entry[1], float(entry[4])) for entry in register] == receipts
+
+
+server = start_server(PORT)
+try:
+    assert server.stdout.readline(), "the server didn't start"
+    add_longest_rating(Client("office"))
+
+    began = time.monotonic()
+    with ThreadPoolExecutor(len(TABLETS)) as pool:
+        receipts = sorted(receipt for each in pool.map(file_all, TABLETS) for receipt in each)
+    print(f"{len(receipts)} filings in {time.monotonic() - began:.1f} s")
+    assert [number for number, _, _ in receipts] == list(range(1, len(receipts) + 1))
+
+    # A second server on the same data would give out the same numbers.
+    second = start_server(PORT + 1)
+    try:
+        assert second.wait(timeout=60) == 3
+    finally:
+        second.kill()
+
+    server.kill()
+    server.wait()
+    server = start_server(PORT)
+    assert server.stdout.readline(), "the server didn't start again"
+    check_register(receipts)
+    reply = Client("office").ask("FILE AVON 2026-05-02T10:00:00Z 100 100")
+    assert reply[:3] == ["OK", str(len(receipts) + 1), "excellent"], reply
+
+    server.terminate()
+    assert server.wait(timeout=60) == 0
+finally:
+    server.kill()
