@@ -1,5 +1,5 @@
 // Helpers for tests that run the real main on a simulated network, disk and clock.
-import server/scenarios { close, write_bytes, write_bytes_until }
+import server/scenarios { close, write_bytes }
 import ./main
 
 const names: [Str] = ["ann", "bo", "office"]
@@ -33,16 +33,4 @@ pub fn reconnect() {
 // there wasn't one.
 pub fn send(connection: Str, request: Str) -> Text {
   write_bytes(connection, "{request}\n", 10s).bytes().utf8_lossy().trim_end()
-}
-
-// Sends the requests together, and returns a line for each. Each waits for the disk in turn, so
-// there are pauses between the replies, at which `send` would stop reading.
-pub fn send_all(connection: Str, requests: [Text]) -> List<Text> {
-  reply = write_bytes_until(
-    connection,
-    requests.join("\n") + "\n",
-    1m,
-    so_far => so_far.bytes().count(byte => byte == '\n') == requests.size,
-  )
-  reply.bytes().utf8_lossy().lines().map(line => "{line}")
 }

@@ -1,6 +1,6 @@
 // The protocol, as clients see it. Simultaneous clients are in races.tests.
 import server/scenarios { checkpoint, kill, power_loss, send_sigterm, start, write_bytes }
-import ./clients { reconnect, send, send_all, with_server }
+import ./clients { reconnect, send, with_server }
 
 with scenarios
 
@@ -63,7 +63,7 @@ test "the register lists a site's measurements in the order of their numbers" {
 test "a register of several pages is listed whole" {
   with_server(() => {
     filings = List.filled_by(600, i => "FILE AVON 2026-05-01T10:00:00Z 1 {i + 1}")
-    expect send_all("ann", filings).size == 600
+    expect send("ann", filings.join("\n")).lines().size == 600
 
     for after in [0, 88, 343, 344] {
       lines = send("office", "REGISTER AVON {after}").lines()

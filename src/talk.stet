@@ -15,6 +15,7 @@ pub const options: listener.Options = listener.Options {
   idle_timeout: 5m,
   request_read_timeout: 2m,
   shutdown_timeout: 4s,
+  memory_per_connection: 4 * max_line_size,
 }
 
 pub fn handle_connection(edit connection: listener.Connection, staff: Staff) {
@@ -69,7 +70,10 @@ fn respond(edit connection: listener.Connection, caller: Caller, line: [u8]) {
   request = requests.parse(caller.name, line)
   if not caller.is_office and request is not :command(:file(_, _)) { fail Rejection.office_only }
   match request {
-    :command(command) => connection.send(replies.receipt_line(execute(command)))
+    :command(command) => {
+      connection.send(replies.receipt_line(execute(command)))
+      connection.flush()  // Otherwise it's held back while a later request waits for the disk.
+    }
     :list(query) => send_listing(edit connection, query)
   }
 }
