@@ -1,5 +1,8 @@
 // The protocol, as clients see it. Simultaneous clients are in races.tests.
-import server/scenarios { checkpoint, kill, power_loss, send_sigterm, start, write_bytes }
+import tasks
+import server/scenarios {
+  checkpoint, close, kill, power_loss, send_sigterm, start, wait, write_bytes,
+}
 import ./clients { reconnect, send, with_server }
 
 with scenarios
@@ -166,5 +169,33 @@ test "the office can see the ratings that a register names" {
       1 2026-06-01T00:00:00.000Z -0.100:0.0000 1.000:10.0000 2.000:50.5000
       2 2025-12-31T11:00:00.000Z 0.000:0.0000 1.000:9.0000
       """
+  })
+}
+
+test "a register that grows while it's being listed has as many lines as its count says" {
+  with_server(() => {
+    filings = List.filled_by(400, i => "FILE AVON 2026-05-01T10:00:00Z 1 {i + 1}")
+    _ = send("ann", filings[..300].join("\n"))
+    (_, listing) = tasks.all(
+      () => send("ann", filings[300..].join("\n")),
+      () => {
+        wait(20ms)
+        send("office", "REGISTER AVON")
+      },
+    )
+
+    lines = listing.lines()
+    count = lines.size - 1
+    expect 300 < count < 400 and lines[0] == "OK {count}"
+    expect lines[count].starts_with("{count} ann ")
+  })
+}
+
+test "a filing that's cut off partway through its discharge isn't entered" {
+  with_server(() => {
+    _ = write_bytes("ann", "FILE AVON 2026-05-01T10:00:00Z 1 12", 1s)
+    close("ann")
+    wait(1s)
+    expect send("office", "REGISTER AVON") == "OK 0"
   })
 }
