@@ -174,10 +174,10 @@ test "the office can see the ratings that a register names" {
 
 test "a register that grows while it's being listed has as many lines as its count says" {
   with_server(() => {
-    filings = List.filled_by(400, i => "FILE AVON 2026-05-01T10:00:00Z 1 {i + 1}")
-    _ = send("ann", filings[..300].join("\n"))
+    filings = List.filled_by(1_600, i => "FILE AVON 2026-05-01T10:00:00Z 1 {i + 1}")
+    _ = send("ann", filings[..1_500].join("\n"))
     (_, listing) = tasks.all(
-      () => send("ann", filings[300..].join("\n")),
+      () => send("ann", filings[1_500..].join("\n")),
       () => {
         wait(20ms)
         send("office", "REGISTER AVON")
@@ -186,7 +186,7 @@ test "a register that grows while it's being listed has as many lines as its cou
 
     lines = listing.lines()
     count = lines.size - 1
-    expect 300 < count < 400 and lines[0] == "OK {count}"
+    expect 1_500 < count < 1_600 and lines[0] == "OK {count}"
     expect lines[count].starts_with("{count} ann ")
   })
 }
