@@ -17,3 +17,15 @@ SPEC.md leaves these open. Each says what the server does until the owner decide
 4. A grade depends only on the absolute percentage difference, and a larger difference never earns a better grade.
 5. If I lose a reply and send my measurement again, it isn't entered twice.
 6. Only the office can add a rating.
+
+## Other rules
+- A filing is a repeat if its site, time, stage, discharge and sender's name all match an entry. It gets that entry's number and grade.
+- A rating is a repeat if an identical one is in force at its start. If a correction has replaced that one, it's added again.
+- A measurement can't be corrected or withdrawn, and isn't refused for being dated in the future.
+- Where the rating expects no flow, a measurement of none is `excellent`, and any other is `poor`, with no percentage.
+- The expected discharge is rounded to the nearest 0.0001 before it's compared. The percentage is rounded away from zero, so that it always agrees with the grade.
+- A number with too many decimals is rejected, and never rounded.
+- A site that nobody has used has an empty register and no ratings.
+- A listing shows the site as it was when the listing began. If it can't be finished, the connection is reset.
+- A connection is closed after five minutes of silence, or if one request takes over two minutes to arrive.
+- A change to TOKENS or OFFICE takes effect at the next start.
