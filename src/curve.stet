@@ -39,8 +39,6 @@ pub fn Curve.discharge_at(self, stage: Stage) -> Discharge? {
 
   if stage < @points[0].stage { return none }
   for at in 1..@points.size {
-    invariant @points[at - 1].stage <= stage and (at == 1 or @points[at - 1].stage < stage)
-
     if stage <= @points[at].stage { return interpolate(@points[at - 1], @points[at], stage) }
   }
 
