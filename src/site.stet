@@ -26,8 +26,11 @@ pub fn Site.new() -> Site { Site {} }
 pub fn Site.add_rating(edit self, rating: Rating) -> Int {
   claim 1 <= result <= @ratings.size and @ratings[result - 1] == rating
   claim ratings.find_in_force(@ratings, rating.start) == result - 1
-  claim @ratings == old @ratings or @ratings == old @ratings + [rating]
   claim @register == old @register
+
+  spec is_repeat =
+    ratings.find_in_force(old @ratings, rating.start) is some(at) and (old @ratings)[at] == rating
+  claim @ratings == if is_repeat { old @ratings } else { old @ratings + [rating] }
 
   if ratings.find_in_force(@ratings, rating.start) is some(at) and @ratings[at] == rating {
     return at + 1

@@ -9,13 +9,24 @@ import ./units { SiteCode }
 pub shared port Engine = state_machine.Machine<State, Command, Query, Receipt, Refusal, Page>
 
 pub type State { sites: Map<SiteCode, Site> = Map() }
-  // **Permanence.** No command loses a site, or changes what a number there stands for.
+  // **Permanence.** No command loses a site, or changes what an entry's or a rating's number there
+  // stands for.
   claim every method {
     every code, before in old @sites { @sites.get(code) is some(after) and keeps(before, after) }
   }
 
 spec fn keeps(before: Site, after: Site) -> Bool {
-  every at, entry in before.register { after.register.get(at) == entry }
+  (every at, entry in before.register { after.register.get(at) == entry })
+    and (every at, rating in before.ratings { after.ratings.get(at) == rating })
+}
+
+// A site that nobody has used has no entries and no ratings.
+spec fn State.register_at(self, code: SiteCode) -> [Entry] {
+  if @sites.get(code) is some(site) { site.register } else { [] }
+}
+
+spec fn State.ratings_at(self, code: SiteCode) -> [Rating] {
+  if @sites.get(code) is some(site) { site.ratings } else { [] }
 }
 
 pub State is Bytes
@@ -25,6 +36,12 @@ pub type Command =
   | rate(code: SiteCode, rating: Rating)
 
 pub Command is Bytes
+
+spec fn Command.site_code(self) -> SiteCode {
+  match self {
+    :file(code, _) | :rate(code, _) => code
+  }
+}
 
 pub type Receipt = filed(Entry) | rated(number: Int)
 
@@ -46,13 +63,44 @@ const entries_per_page = 256
 pub fn State.new() -> State { State {} }
 
 pub fn State.execute(edit self, command: Command) -> Receipt fails Refusal {
-  // A filing is always accepted, and its receipt is an entry for it in its own site's register.
-  claim if command is :file(code, measurement) {
+  spec named = command.site_code()
+  spec old_register = (old self).register_at(named)
+  spec old_ratings = (old self).ratings_at(named)
+
+  // **Filing.** It's always accepted. A new measurement takes its site's next number, is assessed
+  // against that site's ratings, and is all that's entered. A repeat gets the entry that it has.
+  claim if command is :file(_, filed) {
     succeeds
       and result is :filed(entry)
-      and entry.measurement == measurement
-      and @sites.get(code) is some(site)
-      and site.register.has(entry)
+      and entry.measurement == filed
+      and @ratings_at(named) == old_ratings
+      and if old_register.any(earlier => earlier.measurement == filed) {
+        old_register.has(entry) and @register_at(named) == old_register
+      } else {
+        entry.number == old_register.size + 1
+          and entry.assessment
+            == ratings.assess(old_ratings, filed.taken_at, filed.stage, filed.discharge)
+          and @register_at(named) == old_register + [entry]
+      }
+  }
+
+  // **Rating.** It's always accepted. It takes its site's next number and is all that's added,
+  // unless it's already in force at its start, when it gets the number that it has.
+  claim if command is :rate(_, rating) {
+    succeeds
+      and result is :rated(number)
+      and @register_at(named) == old_register
+      and if ratings.find_in_force(old_ratings, rating.start) is some(at)
+          and old_ratings[at] == rating {
+            number == at + 1 and @ratings_at(named) == old_ratings
+          } else {
+            number == old_ratings.size + 1 and @ratings_at(named) == old_ratings + [rating]
+          }
+  }
+
+  // **Other sites** are left alone.
+  claim every other: SiteCode {
+    other == named or identical(@sites.get(other), (old @sites).get(other))
   }
 
   match command {
