@@ -15,9 +15,23 @@ pub type State { sites: Map<SiteCode, Site> = Map() }
     every code, before in old @sites { @sites.get(code) is some(after) and keeps(before, after) }
   }
 
+  // **No double entries.** This is claimed of each change and not of each State, because a claim on
+  // the type is tested as the data is loaded, which would compare every pair of entries.
+  claim every method {
+    every code: SiteCode {
+      if has_no_repeat((old self).register_at(code)) { has_no_repeat(@register_at(code)) }
+    }
+  }
+
 spec fn keeps(before: Site, after: Site) -> Bool {
   (every at, entry in before.register { after.register.get(at) == entry })
     and (every at, rating in before.ratings { after.ratings.get(at) == rating })
+}
+
+spec fn has_no_repeat(register: [Entry]) -> Bool {
+  every at, entry in register {
+    every earlier in 0..at { register[earlier].measurement != entry.measurement }
+  }
 }
 
 // A site that nobody has used has no entries and no ratings.
@@ -60,7 +74,11 @@ pub type Item = entry(Entry) | rating(number: Int, rating: Rating)
 // Other callers wait while the engine copies a page, so pages are small.
 const entries_per_page = 256
 
-pub fn State.new() -> State { State {} }
+pub fn State.new() -> State {
+  claim result.sites.is_empty()
+
+  State {}
+}
 
 pub fn State.execute(edit self, command: Command) -> Receipt fails Refusal {
   spec named = command.site_code()
