@@ -128,6 +128,17 @@ pub fn State.execute(edit self, command: Command) -> Receipt fails Refusal {
 }
 
 pub fn State.look_up(self, query: Query) -> Page {
+  // **Listings.** A page has the site's own entries or ratings, in order, from just after those
+  // that were skipped. It counts all that are left, and is empty only if none are.
+  spec total = match query.listing {
+    :register => @register_at(query.code).size
+    :ratings => @ratings_at(query.code).size
+  }
+
+  claim result.remaining == max(total - query.skip, 0)
+  claim min(result.remaining, 1) <= result.items.size <= result.remaining
+  claim every at, item in result.items { @is_listed(query, query.skip + at + 1, item) }
+
   site = @sites.get(query.code) else return Page { items: [], remaining: 0 }
   match query.listing {
     :register => {
@@ -142,5 +153,17 @@ pub fn State.look_up(self, query: Query) -> Page {
       items = rest.first_items(1).map(rating => Item.rating(query.skip + 1, rating))
       Page { items, remaining: rest.size }
     }
+  }
+}
+
+// Whether the item is the one with that number in the listing that the query names.
+spec fn State.is_listed(self, query: Query, number: Int, item: Item) -> Bool {
+  match item {
+    :entry(entry) => query.listing is :register
+      and entry.number == number
+      and @register_at(query.code).get(number - 1) == entry
+    :rating(shown, rating) => query.listing is :ratings
+      and shown == number
+      and @ratings_at(query.code).get(number - 1) == rating
   }
 }
