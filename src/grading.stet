@@ -22,6 +22,10 @@ pub fn compare(measured: Discharge, expected: Discharge) -> Comparison {
   claim (result.grade is :excellent | :good) == is_within(5, measured, expected)
   claim (result.grade is :poor) == not is_within(8, measured, expected)
 
+  // **The percentage** is missing only if water flowed where none was expected.
+  claim (result.difference is none) == (expected == 0 and measured > 0)
+  claim if result.difference is some(percent) { is_percentage(percent, measured, expected) }
+
   difference = percent_difference(measured, expected)
   grade = if difference is some(percent) { grade_of(percent) } else { Grade.poor }
   Comparison { expected, difference, grade }
@@ -50,6 +54,27 @@ spec fn gap(measured: Discharge, expected: Discharge) -> Int {
 
 spec fn is_within(percent: Int, measured: Discharge, expected: Discharge) -> Bool {
   gap(measured, expected) * 100 <= percent * expected.units
+}
+
+// Whether it has the sign of `measured - expected`, and its size is the exact percentage of
+// `expected`, or less than 0.01 above that.
+spec fn is_percentage(percent: Percent, measured: Discharge, expected: Discharge) -> Bool {
+  hundredths = max(percent.units, -percent.units)
+  (percent < 0) == (measured < expected)
+    and (percent > 0) == (measured > expected)
+    and gap(measured, expected) * 10_000 <= hundredths * expected.units
+    and (hundredths == 0 or (hundredths - 1) * expected.units < gap(measured, expected) * 10_000)
+}
+
+// Someone who checks a grade against the percentage beside it never finds that they disagree.
+pub proof fn grade_agrees_with_percentage(measured: Discharge, expected: Discharge) {
+  spec comparison = compare(measured, expected)
+  claim match comparison.difference {
+    none => comparison.grade is :poor
+    some(percent) => (comparison.grade is :excellent) == (-2 <= percent <= 2)
+      and (comparison.grade is :excellent | :good) == (-5 <= percent <= 5)
+      and (comparison.grade is :poor) == not (-8 <= percent <= 8)
+  }
 }
 
 // Whatever the limits are, a measurement that's no further from its curve than another is graded no

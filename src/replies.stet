@@ -4,6 +4,10 @@ import ./site { Entry, Measurement }
 import ./state { Item, Receipt }
 
 pub fn receipt_line(receipt: Receipt) -> Text {
+  claim if receipt is :filed(entry) {
+    result.bytes.starts_with("OK {entry.number} ") and shows_percentage(result, entry.assessment)
+  }
+
   match receipt {
     :filed(entry) => "OK {entry.number} {assessment_words(entry.assessment)}\n"
     :rated(number) => "OK {number}\n"
@@ -11,6 +15,10 @@ pub fn receipt_line(receipt: Receipt) -> Text {
 }
 
 pub fn item_line(item: Item) -> Text {
+  claim if item is :entry(entry) {
+    result.bytes.starts_with("{entry.number} ") and shows_percentage(result, entry.assessment)
+  }
+
   match item {
     :entry(entry) => entry_line(entry)
     :rating(number, rating) => rating_line(number, rating)
@@ -36,5 +44,14 @@ fn assessment_words(assessment: Assessment) -> Text {
       difference = if comparison.difference is some(percent) { "{percent}%" } else { "-" }
       "{comparison.grade.name} {rating} {comparison.expected} {difference}"
     }
+  }
+}
+
+// Whether the line's last word is the assessment's percentage, or a dash if it has none.
+spec fn shows_percentage(line: [u8], assessment: Assessment) -> Bool {
+  if assessment is :graded(_, comparison) and comparison.difference is some(percent) {
+    line.ends_with(" ".bytes + fixed_point_text(percent.units, 2) + "%\n".bytes)
+  } else {
+    line.ends_with(" -\n")
   }
 }
