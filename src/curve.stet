@@ -20,6 +20,7 @@ fn rises(low: Point, high: Point) -> Bool {
 // Returns none unless there are two points or more, whose stages rise and whose discharges never
 // fall.
 pub fn Curve.through(take points: List<Point>) -> Curve? {
+  claim (result is not none) == is_curve(old points)
   claim if result is some(curve) { curve.points == old points }
 
   if points.size < 2 { return none }
@@ -28,6 +29,13 @@ pub fn Curve.through(take points: List<Point>) -> Curve? {
   }
 
   Curve { points }
+}
+
+// This doesn't call `rises`, so that a slip there can't change what's claimed.
+spec fn is_curve(points: [Point]) -> Bool {
+  points.size >= 2 and every at in 1..points.size {
+    points[at].stage > points[at - 1].stage and points[at].discharge >= points[at - 1].discharge
+  }
 }
 
 // Returns none for a stage outside the table, since the curve says nothing about the river there.
