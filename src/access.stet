@@ -24,6 +24,14 @@ pub fn Staff.from_env() -> Staff {
 fn is_word(name: Str) -> Bool { not name.is_empty() and name.bytes.all(byte => byte > ' ') }
 
 pub fn Staff.sign_in(self, socket: net.Conn, token: Str) -> Outcome<Caller> {
+  // A caller is the owner of the token that was sent, and is office staff only if OFFICE names
+  // them.
+  claim if result is :valid(caller) {
+    last auth_throttle.verify_token_text(_, token, _) returned :valid(owner)
+      and caller.name == owner
+      and caller.is_office == @office_names.has(owner)
+  }
+
   match auth_throttle.verify_token_text(socket, token, @tokens) {
     :valid(name) => :valid(Caller { name, is_office: @office_names.has(name) })
     :invalid => :invalid

@@ -18,6 +18,9 @@ data Options is cli.Cli {
 }
 
 fn serve(address: net.Address, staff: Staff) {
+  // A client only reaches the sites through `respond`, whose claims say who may do what.
+  claim never uses Engine except [talk.respond]
+
   has_listened = listener.serve(
     address.host,
     address.port,

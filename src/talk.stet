@@ -6,7 +6,7 @@ import server/state_machine
 import ./access { Caller, Staff }
 import ./replies
 import ./requests { Rejection }
-import ./state { Command, Engine, Query, Receipt, Refusal }
+import ./state { Command, Engine, Page, Query, Receipt, Refusal, State }
 
 const max_sign_in_size = 1 << 10
 const max_line_size = 64 << 10  // A rating of a few thousand points fits.
@@ -66,6 +66,32 @@ fn respond(edit connection: listener.Connection, caller: Caller, line: [u8]) {
   // **Access.** Outside the office, a caller can only file, and can't read.
   claim before execute(command) { caller.is_office or command is :file(_, _) }
   claim if not caller.is_office { state_machine.look_up never called }
+  claim never uses state_machine.call_all except [execute, state_machine.look_up]
+
+  // **Requests.** What's run is what the line asked for, in the caller's own name, and a request
+  // that's rejected runs nothing.
+  claim before execute(command) {
+    last requests.parse(caller.name, line) returned :command(asked) and identical(asked, command)
+  }
+
+  claim before execute(command) {
+    if command is :file(_, filed) { filed.hydrographer == caller.name }
+  }
+
+  claim before send_listing(_, query) {
+    last requests.parse(_, line) returned :list(asked) and asked == query
+  }
+
+  claim if fails Rejection(_) { execute never called }
+
+  // **Receipts.** A command is only answered with the receipt that the engine gave for it.
+  claim before listener.Connection.send(_, reply) {
+    state_machine.look_up called
+      or (last execute returned receipt
+        and last replies.receipt_line(shown) returned text
+        and identical(shown, receipt)
+        and reply == text.bytes)
+  }
 
   request = requests.parse(caller.name, line)
   if not caller.is_office and request is not :command(:file(_, _)) { fail Rejection.office_only }
@@ -79,22 +105,59 @@ fn respond(edit connection: listener.Connection, caller: Caller, line: [u8]) {
 }
 
 fn execute(command: Command) -> Receipt {
+  claim before state_machine.execute<State, Command, Query, Receipt>(_, given) {
+    identical(given, command)
+  }
+
+  claim if succeeds {
+    last state_machine.execute<State, Command, Query, Receipt>(_, _) returned receipt
+      and identical(receipt, result)
+  }
+
+  claim never uses state_machine.call_all except [state_machine.execute]
+
   state_machine.execute(Engine, command) catch Refusal(_) { panic("no command is refused") }
+}
+
+fn read_page(query: Query) -> Page {
+  claim before state_machine.look_up<State, Command, Query, Receipt>(_, given) { given == query }
+
+  state_machine.look_up(Engine, query)
 }
 
 // Sends a count, and then that many lines. It holds one page at a time, however long the listing
 // is, and leaves out whatever is added after the first page was read.
 fn send_listing(edit connection: listener.Connection, query: Query) {
-  var page = state_machine.look_up(Engine, query), sent = 0
+  // **Pages.** Each is of the listing that was asked for, and starts where the one before it ended.
+  claim before read_page(asked) { asked.code == query.code and asked.listing == query.listing }
+  claim before read_page(asked) {
+    if last read_page(previous) returned page {
+      asked.skip == previous.skip + page.items.size
+    } else {
+      asked.skip == query.skip
+    }
+  }
+
+  // **Whole listings.** Once the count is sent, the only way to stop short is to end the
+  // connection.
+  claim if fails error.Error(_) { listener.Connection.send never called }
+  claim before listener.Connection.send(_, _) { not read_page failed _ }
+  claim if succeeds { read_page never failed }
+
+  var page = read_page(query), sent = 0
   count = page.remaining
   connection.send("OK {count}\n")
   loop {
+    invariant last read_page(asked) returned latest
+      and asked.skip == query.skip + sent
+      and latest.items.size == page.items.size
+
     lines = page.items.first_items(count - sent).map(replies.item_line)
     connection.send(lines.join(""))
     sent += lines.size
     if sent == count { return }
 
-    page = state_machine.look_up(Engine, Query { ..query, skip: query.skip + sent }) catch e {
+    page = read_page(Query { ..query, skip: query.skip + sent }) catch e {
       // An ERR line here would be counted as part of the listing.
       Log.line("can't finish a listing: {e}")
       fail listener.EndReason.aborted
