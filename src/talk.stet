@@ -138,11 +138,14 @@ fn send_listing(edit connection: listener.Connection, query: Query) {
     }
   }
 
-  // **Whole listings.** Once the count is sent, the only way to stop short is to end the
+  // **Whole listings.** Once the count is sent, the only way to stop short is to reset the
   // connection.
   claim if fails error.Error(_) { listener.Connection.send never called }
   claim before listener.Connection.send(_, _) { not read_page failed _ }
   claim if succeeds { read_page never failed }
+  claim if read_page failed _ and listener.Connection.send called {
+    fails listener.EndReason.aborted
+  }
 
   var page = read_page(query), sent = 0
   count = page.remaining
