@@ -4,7 +4,7 @@ import ./main
 
 const names: [Str] = ["ann", "bo", "office"]
 
-fn token_of(name: Str) -> Text { "{name}-0123456789abcdef" }
+pub fn token_of(name: Str) -> Text { "{name}-0123456789abcdef" }
 
 // Starts the server, with a connection for each name that is signed in under that name.
 pub fn with_server(scene: fn()) {
