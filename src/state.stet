@@ -167,3 +167,28 @@ spec fn State.is_listed(self, query: Query, number: Int, item: Item) -> Bool {
       and @ratings_at(query.code).get(number - 1) == rating
   }
 }
+
+// Only the office may read a register, so a receipt mustn't tell a hydrographer what anyone else
+// measured. It's the same in any two states that agree on the site's ratings, on how many entries
+// it has, and on the hydrographer's own.
+pub fn receipt_hides_other_entries(
+  edit one: State,
+  edit another: State,
+  code: SiteCode,
+  filed: Measurement,
+) -> ProofOnly<Bool> fails Refusal {
+  claim succeeds and result
+
+  spec look_alike = one.ratings_at(code) == another.ratings_at(code)
+    and differ_only_in_others(filed.hydrographer, one.register_at(code), another.register_at(code))
+  receipt = one.execute(:file(code, filed))
+  other_receipt = another.execute(:file(code, filed))
+  proof_only(not look_alike or receipt == other_receipt)
+}
+
+spec fn differ_only_in_others(name: Text, one: [Entry], another: [Entry]) -> Bool {
+  one.size == another.size and every at, entry in one {
+    entry == another[at]
+      or (entry.measurement.hydrographer != name and another[at].measurement.hydrographer != name)
+  }
+}
