@@ -39,3 +39,30 @@ test "a rating needs a whole curve" {
 
 expect parse_sign_in("AUTH secret") == "secret"
 expect parse_sign_in("AUTH") is none and parse_sign_in("REGISTER A") is none
+
+expect parse("ann", "REGISTER A x") fails :bad_number
+
+test "a filing holds the very values on its line" (
+  stage: Stage,
+  discharge: Discharge,
+  second: u32,
+  micros: u16,
+) {
+  taken_at = Moment.from_seconds(second) + 1us * micros
+  expect parse("ann", "FILE A {taken_at} {stage} {discharge}")
+    == :command(:file("A", Measurement { taken_at, stage, discharge, hydrographer: "ann" }))
+}
+
+test "a rating holds the very values on its line" (curve: Curve, second: u32) {
+  start = Moment.from_seconds(second)
+  points = curve.points.map(point => "{point.stage}:{point.discharge}")
+  expect parse("office", "RATE A {start} {points.join(" ")}")
+    == :command(:rate("A", Rating { start, curve }))
+}
+
+test "a number may be at either end of its range, and may have extra zeros" {
+  (stage, discharge) = each(("-10000", "0"), ("10000", "1000000"), ("1.00000", "1.00000"))
+  expect parse("ann", "FILE {"A".repeat(64)} 2026-05-01T10:00:00Z {stage} {discharge}") succeeds
+}
+
+expect parse_time("2026-05-01T10:00:00.0000019Z") == parse_time("2026-05-01T10:00:00.000001Z")
