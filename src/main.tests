@@ -1,7 +1,7 @@
 // The protocol, as clients see it. Simultaneous clients are in races.tests.
 import tasks
 import server/scenarios {
-  checkpoint, close, kill, power_loss, send_sigterm, start, wait, write_bytes,
+  checkpoint, close, kill, power_loss, send_sigterm, start, start_build, wait, write_bytes,
 }
 import ./clients { reconnect, send, with_server }
 
@@ -197,5 +197,60 @@ test "a filing that's cut off partway through its discharge isn't entered" {
     close("ann")
     wait(1s)
     expect send("office", "REGISTER AVON") == "OK 0"
+  })
+}
+
+test "the earliest, latest and finest times are graded, saved and recognized as repeats" {
+  with_server(() => {
+    expect send("office", "RATE AVON 2026-01-01T00:00:00.000002Z 0:0 1:10") == "OK 1"
+    cases = [
+      ("0000-01-01T00:00:00.000Z", "1 unrated - - -"),
+      ("2026-01-01T00:00:00.000001Z", "2 unrated - - -"),
+      ("2026-01-01T00:00:00.000002Z", "3 excellent 1 10.0000 0.00%"),
+      ("9999-12-31T23:59:59.999999Z", "4 excellent 1 10.0000 0.00%"),
+    ]
+    for (taken_at, receipt) in cases {
+      expect send("ann", "FILE AVON {taken_at} 1 10") == "OK {receipt}"
+    }
+
+    // One start loads a snapshot, and the other runs the log again.
+    if each(false, true) { send_sigterm() } else { kill() }
+    start([])
+    reconnect()
+    register = send("office", "REGISTER AVON")
+    for (taken_at, receipt) in cases {
+      expect register.contains(" ann {taken_at} ")
+      expect send("ann", "FILE AVON {taken_at} 1 10") == "OK {receipt}"
+    }
+  })
+}
+
+test "with DATA_THERE, a mistyped folder doesn't begin the numbers again" {
+  with_server(() => {
+    expect send("ann", "FILE AVON 2026-05-01T10:00:00Z 1 10") == "OK 1 unrated - - -"
+    send_sigterm()
+    since = checkpoint()
+    start(["DATA_THERE=1", "--listen", "127.0.0.1:8090", "--data", "dat"])
+    expect since.exit_codes() == [2]
+
+    start(["--listen", "127.0.0.1:8090", "--data", "data"])
+    reconnect()
+    expect send("ann", "FILE AVON 2026-05-01T11:00:00Z 1 10") == "OK 2 unrated - - -"
+  })
+}
+
+test "a new build, whose rules may differ, won't grade the filings in a crash's log again" {
+  with_server(() => {
+    expect send("ann", "FILE AVON 2026-05-01T10:00:00Z 1 10") == "OK 1 unrated - - -"
+    kill()
+    since = checkpoint()
+    start_build(1, [])
+    expect since.exit_codes() == [2]
+
+    start_build(0, [])
+    send_sigterm()
+    start_build(1, [])
+    reconnect()
+    expect send("ann", "FILE AVON 2026-05-01T11:00:00Z 1 10") == "OK 2 unrated - - -"
   })
 }
