@@ -1,4 +1,6 @@
 // One site's ratings and register. Other modules can't write its fields.
+must only panic explicitly
+
 import bytes { Bytes }
 import ./ratings { Assessment, Rating }
 import ./units { Discharge, Stage }

@@ -1,5 +1,7 @@
 // Every site, and the commands that change them. The engine runs one command at a time, and logs it
-// before it answers. A restart runs the logged commands again.
+// before it answers. A restart runs the logged commands again. A panic here would end the server.
+must only panic explicitly
+
 import bytes { Bytes }
 import server/state_machine
 import ./ratings { Rating }
