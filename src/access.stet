@@ -32,6 +32,9 @@ pub fn Staff.sign_in(self, socket: net.Conn, token: Str) -> Outcome<Caller> {
       and caller.is_office == @office_names.has(owner)
   }
 
+  // A valid token is never turned away.
+  claim if auth_throttle.verify_token_text returned :valid(_) { result is :valid(_) }
+
   match auth_throttle.verify_token_text(socket, token, @tokens) {
     :valid(name) => :valid(Caller { name, is_office: @office_names.has(name) })
     :invalid => :invalid
