@@ -32,7 +32,8 @@ pub fn Staff.sign_in(self, socket: net.Conn, token: Str) -> Outcome<Caller> {
       and caller.is_office == @office_names.has(owner)
   }
 
-  // A valid token is never turned away.
+  // Every token is checked, and a valid one is never turned away.
+  claim auth_throttle.verify_token_text(_, token, _) called
   claim if auth_throttle.verify_token_text returned :valid(_) { result is :valid(_) }
 
   match auth_throttle.verify_token_text(socket, token, @tokens) {

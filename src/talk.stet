@@ -84,6 +84,12 @@ fn respond(edit connection: listener.Connection, caller: Caller, line: [u8]) {
 
   claim if fails Rejection(_) { execute never called }
 
+  // **Service.** A request that parses, from a caller who may make it, is passed on.
+  claim requests.parse(_, line) called
+  claim after requests.parse(_, _) returned asked {
+    if caller.is_office or asked is :command(:file(_, _)) { execute called or send_listing called }
+  }
+
   // **Receipts.** A command is only answered with the receipt that the engine gave for it.
   claim before listener.Connection.send(_, reply) {
     state_machine.look_up called
@@ -129,6 +135,7 @@ fn read_page(query: Query) -> Page {
 // is, and leaves out whatever is added after the first page was read.
 fn send_listing(edit connection: listener.Connection, query: Query) {
   // **Pages.** Each is of the listing that was asked for, and starts where the one before it ended.
+  claim read_page called
   claim before read_page(asked) { asked.code == query.code and asked.listing == query.listing }
   claim before read_page(asked) {
     if last read_page(previous) returned page {
