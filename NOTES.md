@@ -16,7 +16,10 @@ SPEC.md leaves these open. Each says what the server does until the owner decide
 3. My measurement is graded against the rating with the latest start that isn't after its time, and against none if there's none.
 4. A grade depends only on the absolute percentage difference, and a larger difference never earns a better grade.
 5. If I lose a reply and send my measurement again, it isn't entered twice.
-6. Only the office can add a rating.
+6. Only the office can add a rating or read a listing, and my receipt doesn't tell me what anyone else measured.
+7. A rating that was confirmed keeps its number and its points, even after a crash or a restart.
+8. A listing holds only its site's own entries or ratings, and each percentage has the sign and size of the real difference.
+9. A token never appears in a reply, the log or the saved data.
 
 ## Other rules
 - A filing is a repeat if its site, time, stage, discharge and sender's name all match an entry. It gets that entry's number and grade.
@@ -24,7 +27,8 @@ SPEC.md leaves these open. Each says what the server does until the owner decide
 - A measurement can't be corrected or withdrawn, and isn't refused for being dated in the future.
 - Where the rating expects no flow, a measurement of none is `excellent`, and any other is `poor`, with no percentage.
 - The expected discharge is rounded to the nearest 0.0001 before it's compared. The percentage is rounded away from zero, so that it always agrees with the grade.
-- A number with too many decimals is rejected, and never rounded.
+- A number with too many decimals is rejected, and never rounded. Extra zeros at its end don't count.
+- A time is kept to the microsecond, and anything finer is dropped.
 - A site that nobody has used has an empty register and no ratings.
 - A listing shows the site as it was when the listing began. If it can't be finished, the connection is reset.
 - A connection is closed after five minutes of silence, or if one request takes over two minutes to arrive.
