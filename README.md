@@ -75,7 +75,7 @@ These proofs are about the data in memory. They assume that memory doesn't run o
 
 - A caller has the name that the library's token check gave, and is office staff exactly if the list of office names has it. Nobody else can add a rating or read a listing.
 - A request that parses, from a caller who may make it, is passed on as it was parsed, and a filing is in the caller's own name. A request that's rejected runs nothing.
-- The only `OK` that a command gets is the receipt that the engine gave for it.
+- The receipt that's written for a command is the one that the engine gave for it.
 - Each page of a listing is asked for from where the one before it ended. If one can't be read after the count was sent, the listing sends nothing more and asks for a reset.
 
 These proofs stop at the parser, and at the calls to Stet's engine, listener and token check.
