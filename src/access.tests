@@ -1,5 +1,5 @@
 // Tokens, and who holds them. What each kind of caller may do is in main.tests.
-import server/scenarios { checkpoint, count_writes_containing, start, write_bytes }
+import server/scenarios { checkpoint, count_writes_containing, send_sigterm, start, write_bytes }
 import ./clients { reconnect, send, token_of, with_server }
 
 with scenarios
@@ -47,5 +47,32 @@ test "a token that's been replaced stops working, and its owner keeps their entr
     expect send("old tablet", "AUTH {token_of("ann")}") == "ERR bad_token"
     expect send("new tablet", "AUTH a-new-token-for-ann") == "OK ann"
     expect send("new tablet", "FILE AVON 2026-05-01T10:00:00Z 1 10") == "OK 1 unrated - - -"
+  })
+}
+
+fn start_with_name(name: Str) {
+  start(["TOKENS={name}:a-token-for-the-newcomer,office:{token_of("office")}"])
+}
+
+// These are the plain, no-break, thin, narrow no-break and ideographic spaces, and a control
+// character that some clients also split a line at.
+test "the server doesn't start with a name that would take two columns of a register" {
+  with_server(() => {
+    send_sigterm()
+    since = checkpoint()
+    start_with_name("Jo{each(" ", "\u{a0}", "\u{2009}", "\u{202f}", "\u{3000}", "\u{1f}")}Ng")
+    expect since.exit_codes() == [2]
+  })
+}
+
+test "a name of one word can be in any script" {
+  with_server(() => {
+    name = each("zoë", "à", "O'Neil-Ng", "山田太郎")
+    start_with_name(name)
+    expect send("newcomer", "AUTH a-token-for-the-newcomer") == "OK {name}"
+    expect send("newcomer", "FILE AVON 2026-05-01T10:00:00Z 1 10") == "OK 1 unrated - - -"
+    expect send("desk", "AUTH {token_of("office")}") == "OK office"
+    expect send("desk", "REGISTER AVON")
+      == "OK 1\n1 {name} 2026-05-01T10:00:00.000Z 1.000 10.0000 unrated - - -"
   })
 }
