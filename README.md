@@ -9,7 +9,7 @@ A TCP server where field tablets file discharge measurements. It gives each one 
     export OFFICE=olga
     tmp/main --listen 127.0.0.1:7000 --data data
 
-`TOKENS` has a `name:token` pair for each person, and `OFFICE` lists the names of the office staff, with commas. Make each token from 16 random bytes or more. The connection isn't encrypted, so have tablets reach it through a VPN or a TLS tunnel.
+`TOKENS` has a `name:token` pair for each person, and `OFFICE` lists the names of the office staff, with commas. A name is one word, in any script, with no space of any kind. Make each token from 16 random bytes or more. The connection isn't encrypted, so have tablets reach it through a VPN or a TLS tunnel.
 
 After the first start, set `DATA_THERE=1`, so that a mistyped folder can't begin the numbers again. Stop the server with SIGTERM before you upgrade it, since a new build refuses the log that an old one left in a crash.
 

@@ -21,7 +21,9 @@ pub fn Staff.from_env() -> Staff {
   Staff { tokens, office_names }
 }
 
-fn is_word(name: Str) -> Bool { not name.is_empty() and name.bytes.all(byte => byte > ' ') }
+fn is_word(name: Str) -> Bool {
+  not name.is_empty() and name.chars.all(c => c > ' ' and not c.is_space())
+}
 
 pub fn Staff.sign_in(self, socket: net.Conn, token: Str) -> Outcome<Caller> {
   // A caller is the owner of the token that was sent, and is office staff only if OFFICE names
