@@ -66,3 +66,18 @@ test "a number may be at either end of its range, and may have extra zeros" {
 }
 
 expect parse_time("2026-05-01T10:00:00.0000019Z") == parse_time("2026-05-01T10:00:00.000001Z")
+
+// Two sites whose codes were read as one would share a register, and each other's ratings.
+test "every request keeps its site's code as it was written, apart from its case" {
+  c = each("ABCDEFGHIJKLMNOPQRSTUVWXYZ0123456789-_.".char_list())
+  code = each("{c}", "{c}A{c}{c}B{c}", "{c}".repeat(64))
+  written = each(code, code.lower_ascii())
+
+  expect parse("ann", "FILE {written} 2026-05-01T10:00:00Z 1 1") is :command(:file(filed_at, _))
+    and filed_at == code
+  expect parse("office", "RATE {written} 2026-05-01 0:0 1:5") is :command(:rate(rated_at, _))
+    and rated_at == code
+  for line in ["REGISTER {written}", "REGISTER {written} 1", "RATINGS {written}"] {
+    expect parse("office", line) is :list(query) and query.code == code
+  }
+}
