@@ -9,6 +9,13 @@ SPEC.md leaves these open. Each says what the server does until the owner decide
 - **Does a backdated rating change earlier grades?** No. Only later filings use it.
 - **Where do sites come from?** A site begins with its first rating or measurement, so a mistyped code begins a new site.
 - **Who may do what?** Everyone signs in with a token. Anyone may file, and only the office may add ratings and read.
+- **May a rating that's sent again undo a correction?** It does. If its reply is lost and a colleague corrects it before it's resent, it's added again, and later filings are graded against it. The server can't tell that from a wish to go back. It could if each `RATE` named the site's latest rating.
+- **Is 0.0001 m³/s fine enough for the smallest streams?** The expected discharge is rounded to that first, which can change a grade. Where the curve gives 0.00015, a measurement of 0.0002 is `excellent`, though it's 33% over. Grading against the unrounded curve would avoid that, but a grade could then disagree with the expected discharge beside it.
+- **Should a log that was cut short stop the server?** After a crash, one that has lost its end, as in a partial copy, looks like an unfinished write. The server logs that, starts, and gives the lost numbers out again. Telling the two apart would need a record kept elsewhere.
+- **Will anyone import an archive?** The server isn't built for it. A client that sent 300,000 filings before it read any reply was cut off after a minute, though 20,000 were fine. Each filing also searches its site's whole register for a repeat. An import would need the server to read ahead, and to keep an index.
+- **Should there be a limit on what one person files?** There's none, so a faulty tablet can fill the memory. Everyone then gets `ERR try_again` to a filing or a rating until the server has more, since nothing can be removed.
+- **Should a token be able to hold a space, or be over 1,019 bytes?** `AUTH` can't carry one, so its owner can never sign in, though the server starts without a warning. It could refuse to start, or take the rest of the line as the token.
+- **Should a site's code be checked against the tokens?** It isn't, so a token that a client sends as a site's code is saved, in upper case. That's an exception to rule 9, though no reply or log line shows it.
 
 ## Rules that must always hold
 1. Each site's numbers start at one, with no gap and no repeat, however many tablets file at once.

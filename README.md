@@ -9,9 +9,9 @@ A TCP server where field tablets file discharge measurements. It gives each one 
     export OFFICE=olga
     tmp/main --listen 127.0.0.1:7000 --data data
 
-`TOKENS` has a `name:token` pair for each person, and `OFFICE` lists the names of the office staff, with commas. A name is one word, in any script, with no space of any kind. Make each token from 16 random bytes or more. The connection isn't encrypted, so have tablets reach it through a VPN or a TLS tunnel.
+`TOKENS` has a `name:token` pair for each person, and `OFFICE` lists the names of the office staff, with commas. A name is one word, in any script, with no space of any kind. Make each token from 16 random bytes or more, written as one word of at most 1,019 bytes. The connection isn't encrypted, so have tablets reach it through a VPN or a TLS tunnel.
 
-After the first start, set `DATA_THERE=1`, so that a mistyped folder can't begin the numbers again. Stop the server with SIGTERM before you upgrade it, since a new build refuses the log that an old one left in a crash.
+After the first start, set `DATA_THERE=1`, so that a mistyped folder can't begin the numbers again. Stop the server with SIGTERM before you upgrade it, since a new build refuses the log that an old one left in a crash. If you start from an old or partial copy of the folder, the numbers that it lacks are given out again.
 
 ## The protocol
 
@@ -47,7 +47,9 @@ A request is one line of words, and the reply begins with `OK` or `ERR`. Here `>
 - A rating has two points or more, joined by straight lines. Its stages have to rise, and its discharges can't fall. Each site numbers its ratings from one.
 - The difference is a percentage of the expected discharge. The grade is `excellent` within 2%, `good` within 5%, `fair` within 8%, and otherwise `poor`. In its place is `unrated` if no rating had started, or `off_curve` if the stage is outside the rating's table. A `-` stands for a value that's missing.
 
-`OK` means that the request is on disk. **After `ERR try_again` or a lost reply, send the same request again.** It may have been saved, and then it gets the number that it already has.
+`OK` means that the request is on disk. **After `ERR try_again` or a lost reply, send the same request again.** It may have been saved, and then it gets the number that it already has. But check `RATINGS` before you resend a rating, since it would replace any correction that was made meanwhile.
+
+A client may send several requests at once. With more than a few thousand, it has to read the replies as it sends.
 
 Every other error changes nothing: `bad_site`, `bad_time`, `bad_stage`, `bad_discharge`, `bad_curve`, `bad_number`, `wrong_argument_count` and `office_only`. The connection closes after `unknown_command`, `line_too_long` (over 64 KiB, or 1 KiB for `AUTH`), and any error in reply to the first line (`sign_in_first`, `bad_token` or `try_again`).
 
@@ -99,4 +101,4 @@ Nothing tests `ERR try_again` in reply to `AUTH`, which only a public address ca
 
 ## Size and speed
 
-All the data is kept in memory. A million measurements at 5,000 sites took about 300 MB, and loaded in under a second. Filing slows as one site's register grows, and 200 tablets took 32 seconds to file 100,000 measurements at a single site.
+All the data is kept in memory. A million measurements at 5,000 sites took about 300 MB, and loaded in under a second. Filing slows as one site's register grows, and 200 tablets took 32 seconds to file 100,000 measurements at a single site. Give the server four times the memory that its data takes. With much less, it may be unable to save a snapshot, which an upgrade needs, and near the limit it answers filings and ratings with `ERR try_again`.
