@@ -57,7 +57,7 @@ Every other error changes nothing: `bad_site`, `bad_time`, `bad_stage`, `bad_dis
 
 **Commands and queries,** as the server's engine calls them (src/state.stet):
 
-- Each site's register is numbered from one, with no gap and no repeat. No command changes or removes an entry or a rating, or enters a measurement that's already there.
+- Each site's register is numbered from one, with no gap and no repeat. No command changes or removes an entry or a rating, or enters a measurement that's already there, with the same sender, time, stage and discharge.
 - A measurement that's new to a site takes the next number there, and is all that's entered. One that's already there gets the entry that it has, and changes nothing.
 - A rating takes its site's next number and is all that's added, unless it's already in force at its start. Neither command touches another site.
 - A page of a listing holds that site's own entries or ratings, in order and under their own numbers, and counts those that are left.
@@ -67,17 +67,17 @@ These proofs are about the data in memory. They assume that memory doesn't run o
 
 **Grades:**
 
-- A new measurement is graded against its site's rating with the latest start that isn't after its time, and against none if there's none. Adding a rating makes no difference to measurements from before its start.
+- A new measurement is graded against its site's rating with the latest start that isn't after its time, and against none if there's none. Only ratings that were added before it was filed count. Adding a rating makes no difference to measurements from before its start.
 - A table of points makes a curve exactly when it follows the rules above. Each stage within it has an expected discharge, which is on the line between two neighbouring points, to the nearest 0.0001.
-- The grade follows the limits above exactly, and a larger absolute difference never earns a better grade.
+- The grade follows the limits above exactly, and a larger absolute difference never earns a better grade. The difference is from the rounded expected discharge, which matters at flows of a few litres a second.
 - The percentage is negative if less was measured than expected, and positive if more was. Its size is the exact one, rounded up to 0.01, and it always agrees with the grade. It's missing from a graded entry only if water flowed where none was expected.
-- The line for a receipt or an entry has that entry's number first, and its percentage last. The columns between them are only tested.
+- The line for a filing's receipt or an entry has that entry's number first, and its percentage last. The columns between them, including the grade, are only tested.
 
 **Connections** (src/talk.stet and src/access.stet):
 
 - A caller has the name that the library's token check gave, and is office staff exactly if the list of office names has it. Nobody else can add a rating or read a listing.
 - A request that parses, from a caller who may make it, is passed on as it was parsed, and a filing is in the caller's own name. A request that's rejected runs nothing.
-- The receipt that's written for a command is the one that the engine gave for it.
+- The receipt that's written for a command is the one that the engine gave for it. That every request gets a reply, and that a failure gets `ERR`, are only tested.
 - Each page of a listing is asked for from where the one before it ended. If one can't be read after the count was sent, the listing sends nothing more and asks for a reset.
 
 These proofs stop at the parser, and at the calls to Stet's engine, listener and token check.
@@ -87,10 +87,10 @@ These proofs stop at the parser, and at the calls to Stet's engine, listener and
 - That simultaneous requests get replies that some sequential order explains.
 - That through restarts, crashes, power failures and a full or failing disk, numbers stay gapless and are never reused, a confirmed rating is kept and used, and no grade changes.
 - That a mistyped folder is refused under `DATA_THERE=1`, and that a new build refuses a crash's log.
-- Reading `TOKENS` and `OFFICE`, parsing requests, and the text of errors and of a rating's line.
+- Reading `TOKENS` and `OFFICE`, parsing requests, and the text of errors and of a rating's receipt and line.
 - That a listing's pages are written out whole, with as many lines as its count says, and that one that can't be finished ends its connection. The test can't tell a reset from a normal close.
 - The limits on a line's size, on silence and on a slow request, each from both sides.
-- That no token appears in a reply, the log or the saved data.
+- That no token appears in a reply, the log or the saved data, unless a client sends one as a site's code.
 
 Nothing tests `ERR try_again` in reply to `AUTH`, which only a public address can get.
 
