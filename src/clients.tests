@@ -2,31 +2,40 @@
 import server/scenarios { close, write_bytes }
 import ./main
 
-const names: [Str] = ["ann", "bo", "office"]
+const usual_names: [Str] = ["ann", "bo", "office"]
 
 pub fn token_of(name: Str) -> Text { "{name}-0123456789abcdef" }
 
+pub fn with_server(scene: fn()) { with_staff(usual_names, office: "office", scene) }
+
 // Starts the server, with a connection for each name that is signed in under that name.
-pub fn with_server(scene: fn()) {
+pub fn with_staff(names: [Str], office: Str, scene: fn()) {
   tokens = names.map(name => "{name}:{token_of(name)}").join(",")
   scenarios.run(
     main.main,
-    settings: ["--listen", "127.0.0.1:8090", "--data", "data", "TOKENS={tokens}", "OFFICE=office"],
+    settings: [
+      "--listen",
+      "127.0.0.1:8090",
+      "--data",
+      "data",
+      "TOKENS={tokens}",
+      "OFFICE={office}",
+    ],
     () => {
-      sign_everyone_in()
+      sign_everyone_in(names)
       scene()
     },
   )
 }
 
-fn sign_everyone_in() {
+fn sign_everyone_in(names: [Str]) {
   for name in names { expect send(name, "AUTH {token_of(name)}") == "OK {name}" }
 }
 
 // Replaces the connections that were lost when the server stopped.
-pub fn reconnect() {
+pub fn reconnect(names: [Str] = usual_names) {
   for name in names { close(name) }
-  sign_everyone_in()
+  sign_everyone_in(names)
 }
 
 // Sends a request on the named connection, which stays open. Returns the reply, which is empty if
