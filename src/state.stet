@@ -170,6 +170,26 @@ spec fn State.is_listed(self, query: Query, number: Int, item: Item) -> Bool {
   }
 }
 
+// A command that has added a rating never adds another, however late it's sent again. `later` is
+// any state that has kept the site's ratings, as every command does, whatever it has gained since.
+pub fn resending_adds_no_rating(
+  edit first: State,
+  edit later: State,
+  code: SiteCode,
+  command: Command,
+) -> ProofOnly<Bool> {
+  claim result
+
+  spec before = first.ratings_at(code)
+  _ = first.execute(command) catch Refusal(_) {}
+  spec after = first.ratings_at(code)
+
+  spec kept = later.ratings_at(code)
+  spec is_resend = after != before and kept.size >= after.size and kept[..after.size] == after
+  _ = later.execute(command) catch Refusal(_) {}
+  proof_only(not is_resend or later.ratings_at(code) == kept)
+}
+
 // Only the office may read a register, so a receipt mustn't tell a hydrographer what anyone else
 // measured. It's the same in any two states that agree on the site's ratings, on how many entries
 // it has, and on the hydrographer's own.
