@@ -9,7 +9,6 @@ SPEC.md leaves these open. Each says what the server does until the owner decide
 - **Does a backdated rating change earlier grades?** No. Only later filings use it.
 - **Where do sites come from?** A site begins with its first rating or measurement, so a mistyped code begins a new site.
 - **Who may do what?** Everyone signs in with a token. Anyone may file, and only the office may add ratings and read.
-- **May a rating that's sent again undo a correction?** It does. If its reply is lost and a colleague corrects it before it's resent, it's added again, and later filings are graded against it. The server can't tell that from a wish to go back. It could if each `RATE` named the site's latest rating.
 - **Is 0.0001 m³/s fine enough for the smallest streams?** The expected discharge is rounded to that first, which can change a grade. Where the curve gives 0.00015, a measurement of 0.0002 is `excellent`, though it's 33% over. Grading against the unrounded curve would avoid that, but a grade could then disagree with the expected discharge beside it.
 - **Should a log that was cut short stop the server?** After a crash, one that has lost its end, as in a partial copy, looks like an unfinished write. The server logs that, starts, and gives the lost numbers out again. Telling the two apart would need a record kept elsewhere.
 - **Will anyone import an archive?** The server isn't built for it. A client that sent 300,000 filings before it read any reply was cut off after a minute, though 20,000 were fine. Each filing also searches its site's whole register for a repeat. An import would need the server to read ahead, and to keep an index.
@@ -27,10 +26,10 @@ SPEC.md leaves these open. Each says what the server does until the owner decide
 7. A rating that was confirmed keeps its number and its points, even after a crash or a restart.
 8. A listing holds only its site's own entries or ratings, and each percentage has the sign and size of the real difference.
 9. A token never appears in a reply, the log or the saved data.
+10. A `RATE` that has added a rating never adds another, however late it's sent again, even after a crash or a restart.
 
 ## Other rules
 - A filing is a repeat if its site, time, stage, discharge and sender's name all match an entry. It gets that entry's number and grade.
-- A rating is a repeat if an identical one is in force at its start. If a correction has replaced that one, it's added again.
 - A measurement can't be corrected or withdrawn, and isn't refused for being dated in the future.
 - Where the rating expects no flow, a measurement of none is `excellent`, and any other is `poor`, with no percentage.
 - The expected discharge is rounded to the nearest 0.0001 before it's compared. The percentage is rounded away from zero, so that it always agrees with the grade.

@@ -1,5 +1,5 @@
 // Two people in the office correct each other's ratings, and send them again.
-import server/scenarios { start }
+import server/scenarios { kill, power_loss, send_sigterm, start }
 import ./clients { reconnect, send, with_staff }
 
 with scenarios
@@ -14,6 +14,12 @@ test "a rating that's sent again doesn't undo its correction, however it's spell
     expect send("omar", "RATE TEME 2026-01-01 0:0 1:10") == "OK 2"
     expect send("olga", "RATE TEME 2026-01-01 0:0 1:100") == "ERR replaced"
     expect send("ann", "FILE TEME 2026-05-01T10:00:00Z 0.5 5") == "OK 1 excellent 2 5.0000 0.00%"
+
+    match each(0..3) {
+      0 => send_sigterm()
+      1 => kill()
+      else => power_loss()
+    }
 
     start([])
     reconnect(names)

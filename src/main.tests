@@ -156,7 +156,7 @@ test "a rating that's sent again keeps its number, unless another has replaced i
     expect send("office", "RATE AVON 2026-06-01 0:0 1:10") == "OK 2"
     expect send("office", "RATE AVON 2026-01-01 0:0 1:10") == "OK 1"
     expect send("office", "RATE AVON 2026-01-01 0:0 1:11") == "OK 3"
-    expect send("office", "RATE AVON 2026-01-01 0:0 1:10") == "OK 4"
+    expect send("office", "RATE AVON 2026-01-01 0:0 1:10") == "ERR replaced"
   })
 }
 

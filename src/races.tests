@@ -66,6 +66,8 @@ fn Model.reply_to(edit self, step: Step) -> Text {
         return "OK {number}"
       }
 
+      if @ratings.has(rating) { return "ERR replaced" }
+
       @ratings.push(rating)
       "OK {@ratings.count(each => each.river == rating.river)}"
     }

@@ -22,21 +22,30 @@ pub type Site { pub readonly ratings: List<Rating> = [], pub readonly register: 
 
 pub Site is Bytes
 
+// Why a rating wasn't added. The client gets "ERR" and the case's name.
+pub type Refusal = replaced
+
 pub fn Site.new() -> Site { Site {} }
 
 // Returns the rating's number. One that's already in force at its start isn't added again.
 pub fn Site.add_rating(edit self, rating: Rating) -> Int {
-  claim 1 <= result <= @ratings.size and @ratings[result - 1] == rating
-  claim ratings.find_in_force(@ratings, rating.start) == result - 1
+  claim if succeeds {
+    1 <= result <= @ratings.size and @ratings[result - 1] == rating
+  }
+
+  claim if succeeds { ratings.find_in_force(@ratings, rating.start) == result - 1 }
   claim @register == old @register
 
   spec is_repeat =
     ratings.find_in_force(old @ratings, rating.start) is some(at) and (old @ratings)[at] == rating
-  claim @ratings == if is_repeat { old @ratings } else { old @ratings + [rating] }
+  claim fails == (not is_repeat and (old @ratings).has(rating))
+  claim @ratings == if is_repeat or fails { old @ratings } else { old @ratings + [rating] }
 
   if ratings.find_in_force(@ratings, rating.start) is some(at) and @ratings[at] == rating {
     return at + 1
   }
+
+  if @ratings.has(rating) { fail Refusal.replaced }
 
   @ratings.push(rating)
   @ratings.size

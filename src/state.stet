@@ -5,7 +5,7 @@ must only panic explicitly
 import bytes { Bytes }
 import server/state_machine
 import ./ratings { Rating }
-import ./site { Entry, Measurement, Site }
+import ./site { Entry, Measurement, Refusal, Site }
 import ./units { SiteCode }
 
 pub shared port Engine = state_machine.Machine<State, Command, Query, Receipt, Refusal, Page>
@@ -61,9 +61,6 @@ spec fn Command.site_code(self) -> SiteCode {
 
 pub type Receipt = filed(Entry) | rated(number: Int)
 
-// The engine needs a type for refusals, though every command that parses is accepted.
-pub data Refusal {}
-
 // Asks for a page of a listing, which starts after its first `skip` items. Listings only grow at
 // the end, so pages that are read at different times fit together.
 pub data Query { listing: Listing, code: SiteCode, skip: Size }
@@ -104,19 +101,24 @@ pub fn State.execute(edit self, command: Command) -> Receipt fails Refusal {
       }
   }
 
-  // **Rating.** It's always accepted. It takes its site's next number and is all that's added,
-  // unless it's already in force at its start, when it gets the number that it has.
+  // **Rating.** One that's in force at its start gets the number that it has, and one that's been
+  // replaced is refused. Any other takes its site's next number, and is all that's added.
+  claim if command is :rate(_, _) { @register_at(named) == old_register }
   claim if command is :rate(_, rating) {
-    succeeds
-      and result is :rated(number)
-      and @register_at(named) == old_register
-      and if ratings.find_in_force(old_ratings, rating.start) is some(at)
-          and old_ratings[at] == rating {
-            number == at + 1 and @ratings_at(named) == old_ratings
-          } else {
-            number == old_ratings.size + 1 and @ratings_at(named) == old_ratings + [rating]
-          }
+    in_force = ratings.find_in_force(old_ratings, rating.start)
+    if in_force is some(at) and old_ratings[at] == rating {
+      succeeds and result == :rated(at + 1) and @ratings_at(named) == old_ratings
+    } else if old_ratings.has(rating) {
+      fails Refusal.replaced
+    } else {
+      succeeds
+        and result == :rated(old_ratings.size + 1)
+        and @ratings_at(named) == old_ratings + [rating]
+    }
   }
+
+  // **Refusals** change nothing.
+  claim if fails { @sites == old @sites }
 
   // **Other sites** are left alone.
   claim every other: SiteCode {

@@ -6,7 +6,8 @@ import server/state_machine
 import ./access { Caller, Staff }
 import ./replies
 import ./requests { Rejection }
-import ./state { Command, Engine, Page, Query, Receipt, Refusal, State }
+import ./site { Refusal }
+import ./state { Command, Engine, Page, Query, Receipt, State }
 
 const max_sign_in_size = 1 << 10
 const max_line_size = 64 << 10  // A rating of a few thousand points fits.
@@ -31,6 +32,7 @@ pub fn handle_connection(edit connection: listener.Connection, staff: Staff) {
           // The client may be speaking another protocol, so its later lines mustn't be run.
           if reason is :unknown_command { return }
         }
+        Refusal(reason) => connection.send("ERR {reason.name}\n")
         error.Error(failure) => {
           Log.line("can't carry out a request: {failure}")
           connection.send("ERR try_again\n")
@@ -122,7 +124,7 @@ fn execute(command: Command) -> Receipt {
 
   claim never uses state_machine.call_all except [state_machine.execute]
 
-  state_machine.execute(Engine, command) catch Refusal(_) { panic("no command is refused") }
+  state_machine.execute(Engine, command)
 }
 
 fn read_page(query: Query) -> Page {
