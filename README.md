@@ -37,7 +37,7 @@ A request is one line of words, and the reply begins with `OK` or `ERR`. Here `>
 |-|-|-|
 | `AUTH token` | everyone, first | `OK name` |
 | `FILE site time stage discharge` | everyone | `OK number grade rating expected difference` |
-| `RATE site start stage:discharge …` | office | `OK rating` |
+| `RATE site start stage:discharge … [OVER n]` | office | `OK rating` |
 | `REGISTER site [after]` | office | `OK n`, and n lines of `number name time stage discharge grade rating expected difference`. With `after`, only the entries after that number |
 | `RATINGS site` | office | `OK n`, and n lines of `rating start stage:discharge …` |
 
@@ -47,11 +47,20 @@ A request is one line of words, and the reply begins with `OK` or `ERR`. Here `>
 - A rating has two points or more, joined by straight lines. Its stages have to rise, and its discharges can't fall. Each site numbers its ratings from one.
 - The difference is a percentage of the expected discharge. The grade is `excellent` within 2%, `good` within 5%, `fair` within 8%, and otherwise `poor`. In its place is `unrated` if no rating had started, or `off_curve` if the stage is outside the rating's table. A `-` stands for a value that's missing.
 
-`OK` means that the request is on disk. **After `ERR try_again` or a lost reply, send the same request again.** It may have been saved, and then it gets the number that it already has. A rating that has been corrected meanwhile gets `ERR replaced`, and the correction stays in force.
+`OK` means that the request is on disk. **After `ERR try_again` or a lost reply, send the same request again.** It may have been saved, and then it gets the number that it already has.
+
+To correct a rating, send another with the same start. Any `RATE` may end with `OVER n`, where n is the number of the rating that it's meant to take over from, and that's how to go back to one that was replaced. Two ratings are identical if they have the same start and points, however those were spelled. The first of these that applies gives the reply:
+
+1. An identical rating is in force at its start. The reply is that rating's number, and nothing changes.
+2. It has `OVER n`. It's added if rating n is in force at its start, and otherwise gets `ERR not_in_force`.
+3. The site has an identical rating, which a correction has replaced. It gets `ERR replaced`.
+4. It's added.
+
+So a `RATE` that has added a rating can't undo a correction by being sent again. **But a first `RATE` that never arrived can't be told from a new correction when it's sent again without `OVER`.** It's then added, and replaces whatever was added with that start meanwhile. So use `OVER` whenever a rating is in force at the start, and otherwise check `RATINGS` before you resend.
 
 A client may send several requests at once. With more than a few thousand, it has to read the replies as it sends.
 
-Every other error changes nothing: `bad_site`, `bad_time`, `bad_stage`, `bad_discharge`, `bad_curve`, `bad_number`, `wrong_argument_count`, `office_only` and `replaced`. The connection closes after `unknown_command`, `line_too_long` (over 64 KiB, or 1 KiB for `AUTH`), and any error in reply to the first line (`sign_in_first`, `bad_token` or `try_again`).
+Every other error changes nothing: `bad_site`, `bad_time`, `bad_stage`, `bad_discharge`, `bad_curve`, `bad_number`, `wrong_argument_count`, `office_only`, `not_in_force` and `replaced`. The connection closes after `unknown_command`, `line_too_long` (over 64 KiB, or 1 KiB for `AUTH`), and any error in reply to the first line (`sign_in_first`, `bad_token` or `try_again`).
 
 ## What's proved
 
@@ -59,7 +68,7 @@ Every other error changes nothing: `bad_site`, `bad_time`, `bad_stage`, `bad_dis
 
 - Each site's register is numbered from one, with no gap and no repeat. No command changes or removes an entry or a rating, or enters a measurement that's already there, with the same sender, time, stage and discharge.
 - A measurement that's new to a site takes the next number there, and is all that's entered. One that's already there gets the entry that it has, and changes nothing.
-- A rating takes its site's next number and is all that's added, unless the site already has it. A refusal changes nothing, and neither command touches another site.
+- A `RATE` is answered or refused by the four rules above. A rating that's added takes its site's next number, and is all that's added. A refusal changes nothing, and neither command touches another site.
 - A command that has added a rating never adds another, whatever the site has gained before it's sent again.
 - A page of a listing holds that site's own entries or ratings, in order and under their own numbers, and counts those that are left.
 - A receipt is the same whatever other hydrographers have measured. It does show how many entries the site has, and what its rating expects.

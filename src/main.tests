@@ -157,6 +157,7 @@ test "a rating that's sent again keeps its number, unless another has replaced i
     expect send("office", "RATE AVON 2026-01-01 0:0 1:10") == "OK 1"
     expect send("office", "RATE AVON 2026-01-01 0:0 1:11") == "OK 3"
     expect send("office", "RATE AVON 2026-01-01 0:0 1:10") == "ERR replaced"
+    expect send("office", "RATE AVON 2026-01-01 0:0 1:10 OVER 3") == "OK 4"
   })
 }
 

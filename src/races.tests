@@ -2,7 +2,7 @@
 import concurrency_check { Call, Timing }
 import tasks
 import server/scenarios
-import ./clients { send, with_server }
+import ./clients { send, with_server, with_staff }
 
 with scenarios
 
@@ -17,15 +17,17 @@ table Flow | discharge: Int {
 
 data Filing { river: River, hydrographer: Text, day: Day, flow: Flow }
 data FlatRating { river: River, day: Day, flow: Flow }
-type Step = file(Filing) | rate(FlatRating) | pull(River)
+type Over = Int where 0 <= it <= 3
+type Step = file(Filing) | rate(FlatRating, Over?) | pull(River)
 
 fn request_for(step: Step) -> Text {
   match step {
     :file(filing) =>
       "FILE {filing.river.name} 2026-05-0{filing.day}T00:00:00Z 1 {filing.flow.discharge}"
-    :rate(rating) => {
+    :rate(rating, over) => {
       level = rating.flow.discharge
-      "RATE {rating.river.name} 2026-05-0{rating.day} 0:{level} 2:{level}"
+      ending = if over is some(number) { " OVER {number}" } else { "" }
+      "RATE {rating.river.name} 2026-05-0{rating.day} 0:{level} 2:{level}{ending}"
     }
     :pull(river) => "REGISTER {river.name}"
   }
@@ -61,12 +63,14 @@ fn Model.reply_to(edit self, step: Step) -> Text {
       at = own.find_where(each => each.0 == filing) else panic("it's been filed")
       "OK {at + 1} {own[at].1}"
     }
-    :rate(rating) => {
-      if @in_force(rating.river, rating.day) is some((number, current)) and current == rating {
-        return "OK {number}"
+    :rate(rating, over) => {
+      in_force = @in_force(rating.river, rating.day)
+      if in_force is some((number, current)) and current == rating { return "OK {number}" }
+      if over is some(named) {
+        if not (in_force is some((number, _)) and number == named) { return "ERR not_in_force" }
+      } else if @ratings.has(rating) {
+        return "ERR replaced"
       }
-
-      if @ratings.has(rating) { return "ERR replaced" }
 
       @ratings.push(rating)
       "OK {@ratings.count(each => each.river == rating.river)}"
@@ -105,7 +109,7 @@ test "two tablets file at one site while the office adds a rating and reads" {
     simulate(only: [], () => expect_some_order_explains([
       ("ann", filings_by("ann", [(:avon, 2, :low), (:avon, 3, :high)])),
       ("bo", filings_by("bo", [(:avon, 2, :high), (:avon, 1, :low)])),
-      ("office", [:rate(FlatRating { river: :avon, day: 2, flow: :low }), :pull(:avon)]),
+      ("office", [:rate(FlatRating { river: :avon, day: 2, flow: :low }, none), :pull(:avon)]),
     ]))
   })
 }
@@ -113,14 +117,28 @@ test "two tablets file at one site while the office adds a rating and reads" {
 test "any requests that are made at once get replies that some order explains" (
   by_ann: [(River, Day, Flow); 4],
   by_bo: [(River, Day, Flow); 4],
-  ratings: [FlatRating; 4],
+  ratings: [(FlatRating, Over?); 4],
 ) {
   with_server(() => {
-    by_office = ratings.flat_map(rating => [Step.rate(rating), Step.pull(rating.river)])
+    by_office =
+      ratings.flat_map(((rating, over)) => [Step.rate(rating, over), Step.pull(rating.river)])
     expect_some_order_explains([
       ("ann", filings_by("ann", by_ann)),
       ("bo", filings_by("bo", by_bo)),
       ("office", by_office),
     ])
+  })
+}
+
+test "two people correct one rating at once, with or without OVER, while a tablet files" {
+  with_staff(["olga", "omar", "ann"], office: "olga,omar", () => {
+    slip = FlatRating { river: :avon, day: 1, flow: :low }
+    correction = FlatRating { ..slip, flow: :high }
+    over: Over? = each(none, 1, 2)
+    simulate(only: [], () => expect_some_order_explains([
+      ("olga", [:rate(slip, none), :rate(slip, over), :rate(slip, over)]),
+      ("omar", [:rate(correction, over), :rate(correction, over), :pull(:avon)]),
+      ("ann", filings_by("ann", [(:avon, 2, :high), (:avon, 3, :high)])),
+    ]))
   })
 }

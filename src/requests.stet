@@ -33,7 +33,7 @@ pub fn parse(sender: Str, line: [u8]) -> Request {
   match words {
     ["FILE", code, taken_at, stage, discharge] =>
       :command(:file(parse_site(code), parse_measurement(sender, taken_at, stage, discharge)))
-    ["RATE", code, start, ..] => :command(:rate(parse_site(code), parse_rating(start, words[3..])))
+    ["RATE", code, start, ..] => :command(parse_rate(parse_site(code), start, words[3..]))
     ["REGISTER", code] => :list(Query { listing: :register, code: parse_site(code), skip: 0 })
     ["REGISTER", code, after] =>
       :list(Query { listing: :register, code: parse_site(code), skip: parse_number(after) })
@@ -50,6 +50,14 @@ fn parse_measurement(sender: Str, taken_at: Str, stage: Str, discharge: Str) -> 
     stage: parse_stage(stage),
     discharge: parse_discharge(discharge),
   }
+}
+
+// `words` are the rating's points, and then perhaps OVER and a number.
+fn parse_rate(code: SiteCode, start: Str, words: [Str]) -> Command {
+  at = words.find("OVER") else return :rate(code, parse_rating(start, words))
+  [number] = words[at + 1..] else fail Rejection.bad_number
+  over = parse_number(number)
+  :rate_over(code, parse_rating(start, words[..at]), over)
 }
 
 fn parse_rating(start: Str, points: [Str]) -> Rating {

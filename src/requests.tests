@@ -53,12 +53,22 @@ test "a filing holds the very values on its line" (
     == :command(:file("A", Measurement { taken_at, stage, discharge, hydrographer: "ann" }))
 }
 
-test "a rating holds the very values on its line" (curve: Curve, second: u32) {
+test "a rating holds the very values on its line" (curve: Curve, second: u32, over: Size) {
   start = Moment.from_seconds(second)
   points = curve.points.map(point => "{point.stage}:{point.discharge}")
   expect parse("office", "RATE A {start} {points.join(" ")}")
     == :command(:rate("A", Rating { start, curve }))
+  expect parse("office", "RATE A {start} {points.join(" ")} OVER {over}")
+    == :command(:rate_over("A", Rating { start, curve }, over))
 }
+
+test "OVER is followed by just one number, of the kind that REGISTER takes" {
+  rest = each("", "two", "2 2", "-1", "1.0", "99999999999999999999", "2 OVER 2", "2 2:9")
+  expect parse("office", "RATE A 2026-05-01 {each("0:0 1:5", "")} OVER {rest}") fails :bad_number
+}
+
+expect parse("office", "RATE A 2026-05-01 0:0 OVER 1") fails :bad_curve
+expect parse("office", "RATE OVER 2026-05-01 0:0 1:5") is :command(:rate("OVER", _))
 
 test "a number may be at either end of its range, and may have extra zeros" {
   (stage, discharge) = each(("-10000", "0"), ("10000", "1000000"), ("1.00000", "1.00000"))
@@ -77,6 +87,9 @@ test "every request keeps its site's code as it was written, apart from its case
     and filed_at == code
   expect parse("office", "RATE {written} 2026-05-01 0:0 1:5") is :command(:rate(rated_at, _))
     and rated_at == code
+  expect parse("office", "RATE {written} 2026-05-01 0:0 1:5 OVER 1")
+      is :command(:rate_over(taken_over_at, _, _))
+    and taken_over_at == code
   for line in ["REGISTER {written}", "REGISTER {written} 1", "RATINGS {written}"] {
     expect parse("office", line) is :list(query) and query.code == code
   }

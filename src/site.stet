@@ -23,12 +23,13 @@ pub type Site { pub readonly ratings: List<Rating> = [], pub readonly register: 
 pub Site is Bytes
 
 // Why a rating wasn't added. The client gets "ERR" and the case's name.
-pub type Refusal = replaced
+pub type Refusal = not_in_force | replaced
 
 pub fn Site.new() -> Site { Site {} }
 
-// Returns the rating's number. One that's already in force at its start isn't added again.
-pub fn Site.add_rating(edit self, rating: Rating) -> Int {
+// Returns the rating's number. One that's already in force at its start isn't added again. `over`
+// is the number of the rating that it's meant to take over from, if its sender named one.
+pub fn Site.add_rating(edit self, rating: Rating, over: Size?) -> Int {
   claim if succeeds {
     1 <= result <= @ratings.size and @ratings[result - 1] == rating
   }
@@ -36,16 +37,20 @@ pub fn Site.add_rating(edit self, rating: Rating) -> Int {
   claim if succeeds { ratings.find_in_force(@ratings, rating.start) == result - 1 }
   claim @register == old @register
 
-  spec is_repeat =
-    ratings.find_in_force(old @ratings, rating.start) is some(at) and (old @ratings)[at] == rating
-  claim fails == (not is_repeat and (old @ratings).has(rating))
+  spec was_in_force = ratings.find_in_force(old @ratings, rating.start)
+  spec is_repeat = was_in_force is some(at) and (old @ratings)[at] == rating
   claim @ratings == if is_repeat or fails { old @ratings } else { old @ratings + [rating] }
+  claim (fails Refusal.not_in_force)
+    == (not is_repeat and over is some(number) and was_in_force != number - 1)
+  claim (fails Refusal.replaced) == (not is_repeat and over is none and (old @ratings).has(rating))
 
-  if ratings.find_in_force(@ratings, rating.start) is some(at) and @ratings[at] == rating {
-    return at + 1
+  in_force = ratings.find_in_force(@ratings, rating.start)
+  if in_force is some(at) and @ratings[at] == rating { return at + 1 }
+
+  match over {
+    some(number) => if in_force.map(at => at + 1) != number { fail Refusal.not_in_force }
+    none => if @ratings.has(rating) { fail Refusal.replaced }
   }
-
-  if @ratings.has(rating) { fail Refusal.replaced }
 
   @ratings.push(rating)
   @ratings.size

@@ -50,12 +50,13 @@ pub State is Bytes
 pub type Command =
   | file(code: SiteCode, measurement: Measurement)
   | rate(code: SiteCode, rating: Rating)
+  | rate_over(code: SiteCode, rating: Rating, over: Size)
 
 pub Command is Bytes
 
 spec fn Command.site_code(self) -> SiteCode {
   match self {
-    :file(code, _) | :rate(code, _) => code
+    :file(code, _) | :rate(code, _) | :rate_over(code, _, _) => code
   }
 }
 
@@ -101,14 +102,17 @@ pub fn State.execute(edit self, command: Command) -> Receipt fails Refusal {
       }
   }
 
-  // **Rating.** One that's in force at its start gets the number that it has, and one that's been
-  // replaced is refused. Any other takes its site's next number, and is all that's added.
-  claim if command is :rate(_, _) { @register_at(named) == old_register }
-  claim if command is :rate(_, rating) {
+  // **Rating.** One that's in force at its start gets the number that it has. Otherwise it's
+  // refused if it names a rating to take over from that isn't in force then, or if it names none
+  // and has itself been replaced. Any other takes its site's next number, and is all that's added.
+  claim if command is not :file(_, _) { @register_at(named) == old_register }
+  claim if command is :rate(_, rating) | :rate_over(_, rating, _) {
     in_force = ratings.find_in_force(old_ratings, rating.start)
     if in_force is some(at) and old_ratings[at] == rating {
       succeeds and result == :rated(at + 1) and @ratings_at(named) == old_ratings
-    } else if old_ratings.has(rating) {
+    } else if command is :rate_over(_, _, over) and in_force != over - 1 {
+      fails Refusal.not_in_force
+    } else if command is :rate(_, _) and old_ratings.has(rating) {
       fails Refusal.replaced
     } else {
       succeeds
@@ -127,7 +131,11 @@ pub fn State.execute(edit self, command: Command) -> Receipt fails Refusal {
 
   match command {
     :file(code, measurement) => :filed(@sites.get_or_insert(code, Site()).file(measurement))
-    :rate(code, rating) => :rated(@sites.get_or_insert(code, Site()).add_rating(rating))
+    :rate(code, rating) => :rated(@sites.get_or_insert(code, Site()).add_rating(rating, none))
+    :rate_over(code, rating, over) => {
+      edit site = @sites.get(code) else fail Refusal.not_in_force
+      :rated(site.add_rating(rating, over))
+    }
   }
 }
 
