@@ -1,0 +1,61 @@
+// A data folder that an earlier release left still opens.
+import codec
+import server/scenarios
+import ./clients { send, token_of }
+import ./main
+
+with scenarios
+
+// The snapshot from a clean stop of the last release without OVER, in hex. Its third rating is the
+// first one sent again, which that release added.
+const snapshot = """
+  0a0a0a0a0a0a0a0a0a0a0a0a0a0a0a0a0a0a0a0a0a0a0a0a0a0a0a0a0a0a0a0a0a0a0a0a0a0a0a0a0a0a0a0a0a0a3335
+  3534343436363034202332203239360a0a323735393934353038322030205381bdbd624454454d4582a85cdd97a20329
+  57766b8d8fc22f150283cd84f2a972d2001950c3c0a36d01847712116034727ee919f4011e00689c25634e061950c343
+  616e6ec22f150383cd84f2a972d23927231a20a107c080f902847712116034727ee919f4011e00a8d9a4be50061950c3
+  43616e6ea302f4612c9f1e004020464847068153dba20277123472000019e8031a40420f1e004020464847068153dba2
+  0277123472000019e8031aa086011e004020464847068153dba20277123472000019e8031a40420f0a0a323138343231
+  333439362031200a
+  """
+
+fn with_old_folder(scene: fn()) {
+  saved = codec.from_hex(snapshot.replace("\n", "")) else panic("that's hex")
+  emptied = "\n{"-".repeat(62)}\n"
+  scenarios.run(
+    main.main,
+    settings: [
+      "--listen",
+      "127.0.0.1:8090",
+      "--data",
+      "data",
+      "DATA_THERE=1",
+      "TOKENS=ann:{token_of("ann")}",
+      "OFFICE=ann",
+    ],
+    files: [("data/state_machine.0", emptied.bytes), ("data/state_machine.1", saved[..])],
+    scene,
+  )
+}
+
+test "an old folder keeps every rating, number and grade, even where a resent rating was added" {
+  with_old_folder(() => {
+    expect send("ann", "AUTH {token_of("ann")}") == "OK ann"
+    expect send("ann", "RATINGS TEME") == """
+      OK 3
+      1 2026-01-01T00:00:00.000Z 0.000:0.0000 1.000:100.0000
+      2 2026-01-01T00:00:00.000Z 0.000:0.0000 1.000:10.0000
+      3 2026-01-01T00:00:00.000Z 0.000:0.0000 1.000:100.0000
+      """
+    expect send("ann", "REGISTER TEME") == """
+      OK 2
+      1 ann 2026-04-01T10:00:00.000Z 0.500 5.0000 excellent 2 5.0000 0.00%
+      2 ann 2026-05-01T10:00:00.000Z 0.500 5.0000 poor 3 50.0000 -90.00%
+      """
+
+    // The slip is still in force, until the office goes back to its correction.
+    expect send("ann", "RATE TEME 2026-01-01 0:0 1:100") == "OK 3"
+    expect send("ann", "RATE TEME 2026-01-01 0:0 1:10") == "ERR replaced"
+    expect send("ann", "RATE TEME 2026-01-01 0:0 1:10 OVER 3") == "OK 4"
+    expect send("ann", "FILE TEME 2026-06-01T10:00:00Z 0.5 5") == "OK 3 excellent 4 5.0000 0.00%"
+  })
+}
