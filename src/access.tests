@@ -76,3 +76,37 @@ test "a name of one word can be in any script" {
       == "OK 1\n1 {name} 2026-05-01T10:00:00.000Z 1.000 10.0000 unrated - - -"
   })
 }
+
+// Starts the server with this for TOKENS. Returns what it logged if it refused to start.
+fn refusal_of(tokens: Str) -> Text? {
+  send_sigterm()
+  since = checkpoint()
+  start(["TOKENS={tokens}"])
+  if since.exit_codes().is_empty() { return none }
+
+  expect since.exit_codes() == [2]
+  since.log_lines().join("\n") + since.output()
+}
+
+fn as_pairs(token: Str) -> Text { "office:{token_of("office")},ann:{token}" }
+
+test "the server doesn't start with a token that AUTH can't carry, and says whose it is and why" {
+  with_server(() => {
+    (token, reason, part) = each(
+      ("correct horse battery staple", "white space", "horse"),
+      ("q".repeat(1_020), "over 1019 bytes", "qq"),
+    )
+    expect refusal_of(as_pairs(token)) is some(message)
+      and message.contains(" ann ")
+      and message.contains(reason)
+      and not message.contains(part)
+  })
+}
+
+test "the longest token signs in, with either line ending" {
+  with_server(() => {
+    token = "q".repeat(1_019)
+    expect refusal_of(as_pairs(token)) is none
+    expect send("tablet", "AUTH {token}{each("", "\r")}") == "OK ann"
+  })
+}
