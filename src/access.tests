@@ -1,4 +1,5 @@
 // Tokens, and who holds them. What each kind of caller may do is in main.tests.
+import json
 import server/scenarios { checkpoint, count_writes_containing, send_sigterm, start, write_bytes }
 import ./clients { reconnect, send, token_of, with_server }
 
@@ -90,6 +91,10 @@ fn refusal_of(tokens: Str) -> Text? {
 
 fn as_pairs(token: Str) -> Text { "office:{token_of("office")},ann:{token}" }
 
+fn as_json(token: Str) -> Text {
+  json.object().put(token_of("office"), "office").put(token, "ann").finish()
+}
+
 test "the server doesn't start with a token that AUTH can't carry, and says whose it is and why" {
   with_server(() => {
     (token, reason, part) = each(
@@ -108,5 +113,45 @@ test "the longest token signs in, with either line ending" {
     token = "q".repeat(1_019)
     expect refusal_of(as_pairs(token)) is none
     expect send("tablet", "AUTH {token}{each("", "\r")}") == "OK ann"
+  })
+}
+
+table Piece      | text: Str  | ends_a_word: Bool {
+  letters        | "qq"       | false
+  accented       | "é"        | false
+  punctuation    | `:\/{}'`   | false
+  no_break_space | "\u{a0}"   | false
+  wide_space     | "\u{3000}" | false
+  space          | " "        | true
+  tab            | "\t"       | true
+  line_feed      | "\n"       | true
+  form_feed      | "\u{c}"    | true
+  return_char    | "\r"       | true
+}
+
+type NearLimit = Int where 1_017 <= it <= 1_021
+
+test "a token signs in if it's one word that fits, and any other stops the server" (
+  pieces: [Piece?; 3],
+  padded_size: NearLimit?,
+  is_json: Bool,
+) {
+  used = pieces.filter_map(piece => piece)
+  var token = used.map(piece => piece.text).join("")
+  if padded_size is some(size) { token.add("q".repeat(size - token.size)) }
+
+  with_server(() => {
+    refusal = refusal_of(if is_json { as_json(token) } else { as_pairs(token) })
+    if 1 <= token.size <= 1_019 and not used.any(piece => piece.ends_a_word) {
+      expect refusal is none and send("tablet", "AUTH {token}") == "OK ann"
+    } else {
+      expect refusal is some(message) and message.contains(" ann ") and not message.contains("qq")
+    }
+  })
+}
+
+test "whatever a token holds, its owner can sign in if the server starts" (token: Text) {
+  with_server(() => {
+    if refusal_of(as_json(token)) is none { expect send("tablet", "AUTH {token}") == "OK ann" }
   })
 }
