@@ -13,7 +13,6 @@ SPEC.md leaves these open. Each says what the server does until the owner decide
 - **Should a log that was cut short stop the server?** After a crash, one that has lost its end, as in a partial copy, looks like an unfinished write. The server logs that, starts, and gives the lost numbers out again. Telling the two apart would need a record kept elsewhere.
 - **Will anyone import an archive?** The server isn't built for it. A client that sent 300,000 filings before it read any reply was cut off after a minute, though 20,000 were fine. Each filing also searches its site's whole register for a repeat. An import would need the server to read ahead, and to keep an index.
 - **Should there be a limit on what one person files?** There's none, so a faulty tablet can fill the memory. Everyone then gets `ERR try_again` to a filing or a rating until the server has more, since nothing can be removed.
-- **Should a token be able to hold a space, or be over 1,019 bytes?** `AUTH` can't carry one, so its owner can never sign in, though the server starts without a warning. It could refuse to start, or take the rest of the line as the token.
 - **Should a site's code be checked against the tokens?** It isn't, so a token that a client sends as a site's code is saved, in upper case. That's an exception to rule 9, though no reply or log line shows it.
 
 ## Rules that must always hold
@@ -27,6 +26,7 @@ SPEC.md leaves these open. Each says what the server does until the owner decide
 8. A listing holds only its site's own entries or ratings, and each percentage has the sign and size of the real difference.
 9. A token never appears in a reply, the log or the saved data.
 10. A `RATE` that has added a rating never adds another, however late it's sent again, even after a crash or a restart.
+11. If the server starts, everyone in `TOKENS` can sign in.
 
 ## Other rules
 - A filing is a repeat if its site, time, stage, discharge and sender's name all match an entry. It gets that entry's number and grade.

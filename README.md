@@ -9,7 +9,7 @@ A TCP server where field tablets file discharge measurements. It gives each one 
     export OFFICE=olga
     tmp/main --listen 127.0.0.1:7000 --data data
 
-`TOKENS` has a `name:token` pair for each person, and `OFFICE` lists the names of the office staff, with commas. A name is one word, in any script, with no space of any kind. Make each token from 16 random bytes or more, written as one word of at most 1,019 bytes. The connection isn't encrypted, so have tablets reach it through a VPN or a TLS tunnel.
+`TOKENS` has a `name:token` pair for each person, and `OFFICE` lists the names of the office staff, with commas. A name is one word, in any script, with no space of any kind. Make each token from 16 random bytes or more, written as one word of at most 1,019 bytes. If `AUTH` couldn't carry a token, the server exits with 2, and says whose it is and why. The connection isn't encrypted, so have tablets reach it through a VPN or a TLS tunnel.
 
 After the first start, set `DATA_THERE=1`, so that a mistyped folder can't begin the numbers again. Stop the server with SIGTERM before you upgrade it, since a new build refuses the log that an old one left in a crash. If you start from an old or partial copy of the folder, the numbers that it lacks are given out again.
 
@@ -97,6 +97,7 @@ These proofs stop at the parser, and at the calls to Stet's engine, listener and
 - That simultaneous requests get replies that some sequential order explains.
 - That through restarts, crashes, power failures and a full or failing disk, numbers stay gapless and are never reused, a confirmed rating is kept and used, and no grade changes.
 - That a mistyped folder is refused under `DATA_THERE=1`, and that a new build refuses a crash's log.
+- That if the server starts, everyone in `TOKENS` can sign in.
 - Reading `TOKENS` and `OFFICE`, parsing requests, and the text of errors and of a rating's receipt and line.
 - That a listing's pages are written out whole, with as many lines as its count says, and that one that can't be finished ends its connection. The test can't tell a reset from a normal close.
 - The limits on a line's size, on silence and on a slow request, each from both sides.

@@ -1,13 +1,18 @@
 // Who is calling. Only this module can make a Caller, and only from a valid token.
+import json
 import net
+import settings
 import server/auth_throttle { Outcome }
 import server/config
+import ./requests
 
 pub type Caller { pub readonly name: Text, pub readonly is_office: Bool }
 
 pub type Staff { tokens: config.Tokens, office_names: List<Text> }
 
 pub fn Staff.from_env() -> Staff {
+  // This comes first, since the library refuses some of these tokens without saying whose they are.
+  if settings.secret("TOKENS") is some(setting) { check_tokens(setting.expose().exact_bytes()) }
   tokens = config.tokens_from_env("TOKENS")
 
   // A name is one column of a register.
@@ -19,6 +24,29 @@ pub fn Staff.from_env() -> Staff {
   }
 
   Staff { tokens, office_names }
+}
+
+// Fails if AUTH can't carry one of the tokens in TOKENS. The library only keeps their hashes, so
+// this reads both of its forms too. What's in neither form is left for the library to refuse,
+// because what looks like a name there may be a token.
+fn check_tokens(setting: [u8]) {
+  if setting.trim_start().starts_with("\{") {
+    owners = json.decode<Map<Text, Text>>(setting) catch json.Error(_) { return }
+    for token, name in owners { check_token(name, token) }
+  } else {
+    for pair in setting.split(',') {
+      (before, some(token)) = pair.cut(':') else continue
+      if before.utf8() is some(name) and is_word(name) and not name.has('"') {
+        check_token(name, token)
+      }
+    }
+  }
+}
+
+fn check_token(name: Str, token: [u8]) {
+  if requests.token_fault(token) is some(fault) {
+    fail config.invalid("TOKENS", "the token for {name} {fault}, so AUTH can't carry it")
+  }
 }
 
 fn is_word(name: Str) -> Bool {

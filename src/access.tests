@@ -155,3 +155,13 @@ test "whatever a token holds, its owner can sign in if the server starts" (token
     if refusal_of(as_json(token)) is none { expect send("tablet", "AUTH {token}") == "OK ann" }
   })
 }
+
+// Read as pairs, each of these would have a token where a name belongs.
+test "JSON that a shell has mangled is refused without showing a token" {
+  with_server(() => {
+    tokens = each(`'{"qq1": "ann", "qq2": "office"}'`, `{qq1: ann,qq2: office}`, `{"qq1": "ann",`)
+    expect refusal_of(tokens) is some(message) and not message.contains("qq")
+  })
+}
+
+expect check_tokens(concat(["ann:", [0xff]])) fails

@@ -9,7 +9,6 @@ import ./requests { Rejection }
 import ./site { Refusal }
 import ./state { Command, Engine, Page, Query, Receipt, State }
 
-const max_sign_in_size = 1 << 10
 const max_line_size = 64 << 10  // A rating of a few thousand points fits.
 
 pub const options: listener.Options = listener.Options {
@@ -46,7 +45,7 @@ pub fn handle_connection(edit connection: listener.Connection, staff: Staff) {
 // Reads the connection's first line and replies to it. Returns none unless it has a valid token.
 fn sign_in(edit connection: listener.Connection, staff: Staff) -> Caller? {
   connection.mark_idle()
-  line = connection.read_line(max_sign_in_size)
+  line = connection.read_line(requests.max_sign_in_size)
   token = requests.parse_sign_in(line) else {
     connection.send("ERR sign_in_first\n")
     return none
