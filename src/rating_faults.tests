@@ -107,6 +107,7 @@ test "whatever fails, a confirmed rating is kept and used, and no grade changes"
     power_loss()
     start([])
     reconnect()
+    expect send("office", "RATE AVON 2026-03-01 0:104 2:104") == "ERR replaced"
     expect expect_kept(promised).size == 3 + 6
   })
 }

@@ -64,6 +64,16 @@ def add_longest_rating(office):
     assert office.ask(line + " ") == ["ERR", "line_too_long"]
 
 
+def go_back_to_longest_rating(office):
+    points = " ".join(f"{stage}:{stage}" for stage in range(6700))
+    line = f"RATE TAY 2026-01-01 {points}"
+    assert office.ask(line) == ["OK", "1"]
+    assert office.ask(f"{line}.1") == ["OK", "2"]
+    assert office.ask(line) == ["ERR", "replaced"]
+    assert office.ask(f"{line} OVER 1".ljust(MAX_LINE_SIZE)) == ["ERR", "not_in_force"]
+    assert office.ask(f"{line} OVER 2".ljust(MAX_LINE_SIZE)) == ["OK", "3"]
+
+
 def check_register(receipts):
     register = Client("office").listing("REGISTER AVON")
     assert [(int(entry[0]), entry[1], float(entry[4])) for entry in register] == receipts
@@ -73,6 +83,7 @@ server = start_server(PORT)
 try:
     assert server.stdout.readline(), "the server didn't start"
     add_longest_rating(Client("office"))
+    go_back_to_longest_rating(Client("office"))
 
     began = time.monotonic()
     with ThreadPoolExecutor(len(TABLETS)) as pool:
