@@ -47,9 +47,9 @@ A request is one line of words, and the reply begins with `OK` or `ERR`. Here `>
 - A rating has two points or more, joined by straight lines. Its stages have to rise, and its discharges can't fall. Each site numbers its ratings from one.
 - The difference is a percentage of the expected discharge. The grade is `excellent` within 2%, `good` within 5%, `fair` within 8%, and otherwise `poor`. In its place is `unrated` if no rating had started, or `off_curve` if the stage is outside the rating's table. A `-` stands for a value that's missing.
 
-`OK` means that the request is on disk. **After `ERR try_again` or a lost reply, send the same request again.** It may have been saved, and then it gets the number that it already has.
+`OK` means that the request is on disk. **After `ERR try_again` or a lost reply, send the same request again.** It may have been saved, and then it gets the number that it already has, unless it's a rating that has since been corrected.
 
-To correct a rating, send another with the same start. Any `RATE` may end with `OVER n`, where n is the number of the rating that it's meant to take over from, and that's how to go back to one that was replaced. Two ratings are identical if they have the same start and points, however those were spelled. The first of these that applies gives the reply:
+To correct a rating, send another with the same start. Any `RATE` may end with `OVER n`, where n is the number of the rating that it's meant to take over from, and that's how to go back to one that was replaced. `OVER` with anything but one whole number, from 0 up, gets `ERR bad_number`. Two ratings are identical if they have the same start and points, however those were spelled. The first of these that applies gives the reply:
 
 1. An identical rating is in force at its start. The reply is that rating's number, and nothing changes.
 2. It has `OVER n`. It's added if rating n is in force at its start, and otherwise gets `ERR not_in_force`.
@@ -87,7 +87,7 @@ These proofs are about the data in memory. They assume that memory doesn't run o
 
 - A caller has the name that the library's token check gave, and is office staff exactly if the list of office names has it. Nobody else can add a rating or read a listing.
 - A request that parses, from a caller who may make it, is passed on as it was parsed, and a filing is in the caller's own name. A request that's rejected runs nothing.
-- The receipt that's written for a command is the one that the engine gave for it. That every request gets a reply, and that a failure gets `ERR`, are only tested.
+- The receipt that's written for a command is the one that the engine gave for it. That every request gets a reply, and that a failure or a refusal gets `ERR`, are only tested.
 - Each page of a listing is asked for from where the one before it ended. If one can't be read after the count was sent, the listing sends nothing more and asks for a reset.
 
 These proofs stop at the parser, and at the calls to Stet's engine, listener and token check.
@@ -95,10 +95,11 @@ These proofs stop at the parser, and at the calls to Stet's engine, listener and
 ## What's only tested
 
 - That simultaneous requests get replies that some sequential order explains.
-- That through restarts, crashes, power failures and a full or failing disk, numbers stay gapless and are never reused, a confirmed rating is kept and used, and no grade changes.
+- That through restarts, crashes, power failures and a full or failing disk, numbers stay gapless and are never reused, a confirmed rating is kept and used, one that's sent again adds nothing, and no grade changes.
+- That a data folder from before `OVER`, left at a clean stop, opens as it was.
 - That a mistyped folder is refused under `DATA_THERE=1`, and that a new build refuses a crash's log.
 - That if the server starts, everyone in `TOKENS` can sign in.
-- Reading `TOKENS` and `OFFICE`, parsing requests, and the text of errors and of a rating's receipt and line.
+- Reading `TOKENS` and `OFFICE`, parsing requests, including that two spellings of a rating are identical, and the text of errors and of a rating's receipt and line.
 - That a listing's pages are written out whole, with as many lines as its count says, and that one that can't be finished ends its connection. The test can't tell a reset from a normal close.
 - The limits on a line's size, on silence and on a slow request, each from both sides.
 - That no token appears in a reply, the log or the saved data, unless a client sends one as a site's code.
@@ -112,4 +113,4 @@ Nothing tests `ERR try_again` in reply to `AUTH`, which only a public address ca
 
 ## Size and speed
 
-All the data is kept in memory. A million measurements at 5,000 sites took about 300 MB, and loaded in under a second. Filing slows as one site's register grows, and 200 tablets took 32 seconds to file 100,000 measurements at a single site. Give the server four times the memory that its data takes. With much less, it may be unable to save a snapshot, which an upgrade needs, and near the limit it answers filings and ratings with `ERR try_again`.
+All the data is kept in memory. A million measurements at 5,000 sites took about 300 MB, and loaded in under a second. Filing slows as one site's register grows, and 200 tablets took 32 seconds to file 100,000 measurements at a single site. A new rating is compared with all of its site's others, and 500 corrections of the longest one took under 4 seconds. Give the server four times the memory that its data takes. With much less, it may be unable to save a snapshot, which an upgrade needs, and near the limit it answers filings and ratings with `ERR try_again`.
