@@ -68,7 +68,7 @@ Every other error changes nothing: `bad_site`, `bad_time`, `bad_stage`, `bad_dis
 
 - Each site's register is numbered from one, with no gap and no repeat. No command changes or removes an entry or a rating, or enters a measurement that's already there, with the same sender, time, stage and discharge.
 - A measurement that's new to a site takes the next number there, and is all that's entered. One that's already there gets the entry that it has, and changes nothing.
-- A `RATE` is answered or refused by the four rules above. A rating that's added takes its site's next number, and is all that's added. A refusal changes nothing, and neither command touches another site.
+- A `RATE` is answered or refused by the four rules above. A rating that's added takes its site's next number, and is all that's added. A refusal changes nothing, and no command touches another site.
 - A command that has added a rating never adds another, whatever the site has gained before it's sent again.
 - A page of a listing holds that site's own entries or ratings, in order and under their own numbers, and counts those that are left.
 - A receipt is the same whatever other hydrographers have measured. It does show how many entries the site has, and what its rating expects.
