@@ -6,19 +6,25 @@
 3. My measurement is graded against the rating with the latest start that isn't after its time, and against none if there's none.
 4. A grade depends only on the absolute percentage difference, and a larger difference never earns a better grade.
 5. If I lose a reply and send my measurement again, it isn't entered twice.
-6. Only the office can add a rating or read a listing, and my receipt doesn't tell me what anyone else measured.
+6. Only the office can add a rating, exclude or include an entry, or read a listing or a report, and my receipt doesn't tell me what anyone else measured.
 7. A rating that was confirmed keeps its number and its points, even after a crash or a restart.
 8. A listing holds only its site's own entries or ratings, and each percentage has the sign and size of the real difference.
 9. A token never appears in a reply, the log or the saved data. The one exception is for the saved data: a token that a client sends as a site's code is saved, in upper case.
 10. A `RATE` that has added a rating never adds another, however late it's sent again, even after a crash or a restart.
 11. If the server starts, everyone in `TOKENS` can sign in.
 12. A data folder that an earlier release left at a clean stop still opens, with every rating, number and grade as it was, even where a resent rating was added again.
+13. A report from `FIT` or `TRY` changes nothing, and shows the site at one instant, however long it is. Its first line agrees with the others, whatever is filed, rated or excluded while it's being sent.
+14. At any instant, an entry is in exactly one rating's `FIT`, or in none if no rating had started by its time.
+15. A confirmed `EXCLUDE` or `INCLUDE` lasts through a crash or a restart.
 
 ## Other rules
 - A filing is a repeat if its site, time, stage, discharge and sender's name all match an entry. It gets that entry's number and grade.
 - Of two ratings with the same start, the one that was added later is in force.
-- A backdated rating changes no earlier grade. Only later filings use it.
-- A measurement can't be corrected or withdrawn, and isn't refused for being dated in the future.
+- A backdated rating changes no earlier grade. Only later filings use it, and reports, which assess each entry afresh.
+- A measurement can't be corrected or withdrawn, and isn't refused for being dated in the future. The office can only exclude it from a report's figures.
+- `INCLUDE` keeps no record of the exclusion that it undoes, or of who undid it.
+- A request's words are checked first, then that its sender may make it, and then that the site has its number. So `EXCLUDE` with a bad reason gets `ERR bad_reason` even if there's no such entry.
+- A number that's negative, or over 2^56, gets `ERR bad_number` and not `ERR not_found`.
 - Where the rating expects no flow, a measurement of none is `excellent`, and any other is `poor`, with no percentage.
 - The expected discharge is rounded to the nearest 0.0001 before it's compared, since a grade has to agree with the figures beside it. So where the curve gives 0.00015, a measurement of 0.0002 is `excellent`. The percentage is rounded away from zero, so that it always agrees with the grade.
 - A number with too many decimals is rejected, and never rounded. Extra zeros at its end don't count.
