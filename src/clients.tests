@@ -1,12 +1,27 @@
 // Helpers for tests that run the real main on a simulated network, disk and clock.
-import server/scenarios { close, write_bytes }
+import server/scenarios { close, kill, power_loss, send_sigterm, start, write_bytes }
 import ./main
 
 const usual_names: [Str] = ["ann", "bo", "office"]
+pub const office_and_field: [Str] = ["olga", "omar", "ann", "bo"]
 
 pub fn token_of(name: Str) -> Text { "{name}-0123456789abcdef" }
 
 pub fn with_server(scene: fn()) { with_staff(usual_names, office: "office", scene) }
+
+pub fn with_office(scene: fn()) { with_staff(office_and_field, office: "olga,omar", scene) }
+
+// Stops the server of `with_office` in each way that it can be stopped, and starts it again.
+pub fn restart_office() {
+  match each(0..3) {
+    0 => send_sigterm()
+    1 => kill()
+    else => power_loss()
+  }
+
+  start([])
+  reconnect(office_and_field)
+}
 
 // Starts the server, with a connection for each name that is signed in under that name.
 pub fn with_staff(names: [Str], office: Str, scene: fn()) {

@@ -1,24 +1,8 @@
 // Two people in the office correct each other's ratings, and send them again.
-import server/scenarios { kill, power_loss, send_sigterm, start }
-import ./clients { reconnect, send, with_staff }
+import server/scenarios
+import ./clients { restart_office, send, with_office }
 
 with scenarios
-
-const names: [Str] = ["olga", "omar", "ann"]
-
-fn with_office(scene: fn()) { with_staff(names, office: "olga,omar", scene) }
-
-// Stops the server in each way that it can be stopped, and starts it again.
-fn restart() {
-  match each(0..3) {
-    0 => send_sigterm()
-    1 => kill()
-    else => power_loss()
-  }
-
-  start([])
-  reconnect(names)
-}
 
 test "a rating that's sent again doesn't undo its correction, however it's spelled" {
   with_office(() => {
@@ -27,7 +11,7 @@ test "a rating that's sent again doesn't undo its correction, however it's spell
     expect send("olga", "RATE TEME 2026-01-01 0:0 1:100") == "ERR replaced"
     expect send("ann", "FILE TEME 2026-05-01T10:00:00Z 0.5 5") == "OK 1 excellent 2 5.0000 0.00%"
 
-    restart()
+    restart_office()
     expect send("olga", "RATE teme 2026-01-01T01:00:00+01:00 0.0:0 1:100.0") == "ERR replaced"
     expect send("olga", "RATINGS TEME") == """
       OK 2
@@ -59,7 +43,7 @@ test "the office can go back on purpose, by naming the rating that's in force at
 
     expect send("omar", second) == "ERR replaced"
     expect send("omar", "RATE TEME 2026-01-01 0:0 1:90") == "OK 4"
-    restart()
+    restart_office()
     expect send("olga", "{first} OVER 2") == "ERR not_in_force"
 
     expect send("olga", "RATE TEME 2026-06-01 0:0 1:100") == "OK 5"

@@ -1,6 +1,6 @@
 // Writes the lines of replies. README.md describes the protocol.
 import ./ratings { Assessment, Rating }
-import ./site { Entry, Measurement }
+import ./site { Entry, Exclusion, Measurement }
 import ./state { Item, Receipt }
 
 pub fn receipt_line(receipt: Receipt) -> Text {
@@ -11,6 +11,8 @@ pub fn receipt_line(receipt: Receipt) -> Text {
   match receipt {
     :filed(entry) => "OK {entry.number} {assessment_words(entry.assessment)}\n"
     :rated(number) => "OK {number}\n"
+    :excluded(exclusion) => "OK {exclusion_words(exclusion)}\n"
+    :included => "OK\n"
   }
 }
 
@@ -45,6 +47,10 @@ fn assessment_words(assessment: Assessment) -> Text {
       "{comparison.grade.name} {rating} {comparison.expected} {difference}"
     }
   }
+}
+
+fn exclusion_words(exclusion: Exclusion) -> Text {
+  "{exclusion.reason.name} {exclusion.excluded_by}"
 }
 
 // Whether the line's last word is the assessment's percentage, or a dash if it has none.

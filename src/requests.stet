@@ -2,7 +2,7 @@
 import time
 import ./curve { Curve, Point }
 import ./ratings { Rating }
-import ./site { Measurement }
+import ./site { Exclusion, Measurement, Reason }
 import ./state { Command, Query }
 import ./units { CubicMetresPerSecond, Discharge, Metres, SiteCode, Stage }
 
@@ -18,6 +18,7 @@ pub type Rejection =
   | bad_discharge
   | bad_curve
   | bad_number
+  | bad_reason
   | office_only
 
 pub const max_sign_in_size = 1 << 10
@@ -51,7 +52,11 @@ pub fn parse(sender: Str, line: [u8]) -> Request {
     ["REGISTER", code, after] =>
       :list(Query { listing: :register, code: parse_site(code), skip: parse_number(after) })
     ["RATINGS", code] => :list(Query { listing: :ratings, code: parse_site(code), skip: 0 })
-    ["FILE" | "RATE" | "REGISTER" | "RATINGS", ..] => fail Rejection.wrong_argument_count
+    ["EXCLUDE", code, number, reason] =>
+      :command(:exclude(parse_site(code), parse_number(number), parse_exclusion(sender, reason)))
+    ["INCLUDE", code, number] => :command(:include(parse_site(code), parse_number(number)))
+    ["FILE" | "RATE" | "REGISTER" | "RATINGS" | "EXCLUDE" | "INCLUDE", ..] =>
+      fail Rejection.wrong_argument_count
     else => fail Rejection.unknown_command
   }
 }
@@ -63,6 +68,11 @@ fn parse_measurement(sender: Str, taken_at: Str, stage: Str, discharge: Str) -> 
     stage: parse_stage(stage),
     discharge: parse_discharge(discharge),
   }
+}
+
+fn parse_exclusion(sender: Str, word: Str) -> Exclusion {
+  reason = Reason.from_name(word) else fail Rejection.bad_reason
+  Exclusion { reason, excluded_by: sender }
 }
 
 // `words` are the rating's points, and then perhaps OVER and a number.

@@ -90,7 +90,30 @@ test "every request keeps its site's code as it was written, apart from its case
   expect parse("office", "RATE {written} 2026-05-01 0:0 1:5 OVER 1")
       is :command(:rate_over(taken_over_at, _, _))
     and taken_over_at == code
+  expect parse("office", "EXCLUDE {written} 1 ice") is :command(:exclude(excluded_at, _, _))
+    and excluded_at == code
+  expect parse("office", "INCLUDE {written} 1") is :command(:include(included_at, _))
+    and included_at == code
   for line in ["REGISTER {written}", "REGISTER {written} 1", "RATINGS {written}"] {
     expect parse("office", line) is :list(query) and query.code == code
   }
+}
+
+test "an exclusion holds the very values on its line, and its sender's name" (
+  number: Size,
+  reason: Reason,
+) {
+  expect parse("olga", "EXCLUDE A {number} {reason.name}")
+    == :command(:exclude("A", number, Exclusion { reason, excluded_by: "olga" }))
+  expect parse("olga", "INCLUDE A {number}") == :command(:include("A", number))
+}
+
+expect Reason.all.map(reason => reason.name) == ["slip", "ice", "weed", "instrument", "other"]
+expect parse("olga", "EXCLUDE A 1 {each("Ice", "ICE", "ic", "ices", "-", "0")}") fails :bad_reason
+expect parse("olga", each("EXCLUDE A -1 ice", "INCLUDE A 1.0")) fails :bad_number
+expect parse("olga", each("EXCLUDE A/1 1 ice", "INCLUDE A/1 1")) fails :bad_site
+
+test "EXCLUDE has three arguments, and INCLUDE has two" {
+  line = each("EXCLUDE A 1", "EXCLUDE A 1 ice weed", "INCLUDE A", "INCLUDE A 1 ice")
+  expect parse("olga", line) fails :wrong_argument_count
 }

@@ -1,4 +1,4 @@
-// One site's ratings and register. Other modules can't write its fields.
+// One site's ratings, register and exclusions. Other modules can't write its fields.
 must only panic explicitly
 
 import bytes { Bytes }
@@ -8,7 +8,15 @@ import ./units { Discharge, Stage }
 pub data Measurement { taken_at: Moment, stage: Stage, discharge: Discharge, hydrographer: Text }
 pub data Entry { number: Int, measurement: Measurement, assessment: Assessment }
 
-pub type Site { pub readonly ratings: List<Rating> = [], pub readonly register: List<Entry> = [] }
+// Why an entry doesn't count in reports, and who said so.
+pub data Exclusion { reason: Reason, excluded_by: Text }
+pub type Reason = slip | ice | weed | instrument | other
+
+pub type Site {
+  pub readonly ratings: List<Rating> = [],
+  pub readonly register: List<Entry> = [],
+  pub readonly exclusions: Map<Int, Exclusion> = Map(),  // by the entry's number
+}
   // **Numbering.** The numbers start at one, with no gap and no repeat.
   claim every at, entry in @register { entry.number == at + 1 }
 
@@ -22,8 +30,8 @@ pub type Site { pub readonly ratings: List<Rating> = [], pub readonly register: 
 
 pub Site is Bytes
 
-// Why a rating wasn't added. The client gets "ERR" and the case's name.
-pub type Refusal = not_in_force | replaced
+// Why a site refused a request. The client gets "ERR" and the case's name.
+pub type Refusal = not_in_force | replaced | not_found
 
 pub fn Site.new() -> Site { Site {} }
 
@@ -80,4 +88,15 @@ pub fn Site.file(edit self, measurement: Measurement) -> Entry {
   entry = Entry { number: @register.size + 1, measurement, assessment }
   @register.push(entry)
   entry
+}
+
+// Returns the entry's exclusion. One that's already excluded keeps the exclusion that it has.
+pub fn Site.exclude(edit self, number: Size, exclusion: Exclusion) -> Exclusion {
+  if not 1 <= number <= @register.size { fail Refusal.not_found }
+  @exclusions.get_or_insert(number, exclusion)
+}
+
+pub fn Site.include(edit self, number: Size) {
+  if not 1 <= number <= @register.size { fail Refusal.not_found }
+  _ = @exclusions.swap_remove(number)
 }

@@ -5,7 +5,7 @@ must only panic explicitly
 import bytes { Bytes }
 import server/state_machine
 import ./ratings { Rating }
-import ./site { Entry, Measurement, Refusal, Site }
+import ./site { Entry, Exclusion, Measurement, Refusal, Site }
 import ./units { SiteCode }
 
 pub shared port Engine = state_machine.Machine<State, Command, Query, Receipt, Refusal, Page>
@@ -51,16 +51,19 @@ pub type Command =
   | file(code: SiteCode, measurement: Measurement)
   | rate(code: SiteCode, rating: Rating)
   | rate_over(code: SiteCode, rating: Rating, over: Size)
+  | exclude(code: SiteCode, number: Size, exclusion: Exclusion)
+  | include(code: SiteCode, number: Size)
 
 pub Command is Bytes
 
 spec fn Command.site_code(self) -> SiteCode {
   match self {
     :file(code, _) | :rate(code, _) | :rate_over(code, _, _) => code
+    :exclude(code, _, _) | :include(code, _) => code
   }
 }
 
-pub type Receipt = filed(Entry) | rated(number: Int)
+pub type Receipt = filed(Entry) | rated(number: Int) | excluded(Exclusion) | included
 
 // Asks for a page of a listing, which starts after its first `skip` items. Listings only grow at
 // the end, so pages that are read at different times fit together.
@@ -135,6 +138,15 @@ pub fn State.execute(edit self, command: Command) -> Receipt fails Refusal {
     :rate_over(code, rating, over) => {
       edit site = @sites.get(code) else fail Refusal.not_in_force
       :rated(site.add_rating(rating, over))
+    }
+    :exclude(code, number, exclusion) => {
+      edit site = @sites.get(code) else fail Refusal.not_found
+      :excluded(site.exclude(number, exclusion))
+    }
+    :include(code, number) => {
+      edit site = @sites.get(code) else fail Refusal.not_found
+      site.include(number)
+      :included
     }
   }
 }
