@@ -41,6 +41,25 @@ pub fn find_in_force(ratings: [Rating], at_time: Moment) -> Size? {
   latest
 }
 
+// It doesn't include its end, so a replaced rating's period is empty.
+pub data Period { start: Moment, end: Moment? }
+
+pub fn Period.has(self, time: Moment) -> Bool {
+  @start <= time and not (@end is some(end) and end <= time)
+}
+
+// Returns when the rating with that number and start is in force. A report tests each entry against
+// this, where `find_in_force` would go through all the ratings for each.
+pub fn period_in_force(ratings: [Rating], number: Size, start: Moment) -> Period {
+  var end: Moment? = none
+  for at, other in ratings {
+    takes_over = other.start > start or (other.start == start and at + 1 > number)
+    if takes_over { end = min(other.start, end else other.start) }
+  }
+
+  Period { start, end }
+}
+
 pub fn assess(
   ratings: [Rating],
   taken_at: Moment,
@@ -56,8 +75,17 @@ pub fn assess(
   }
 
   at = find_in_force(ratings, taken_at) else return :unrated
-  expected = ratings[at].curve.discharge_at(stage) else return :off_curve(at + 1)
-  :graded(at + 1, grading.compare(measured, expected))
+  assess_against(at + 1, ratings[at], stage, measured)
+}
+
+pub fn assess_against(
+  number: Int,
+  rating: Rating,
+  stage: Stage,
+  measured: Discharge,
+) -> Assessment {
+  expected = rating.curve.discharge_at(stage) else return :off_curve(number)
+  :graded(number, grading.compare(measured, expected))
 }
 
 // Adding a rating never changes how a measurement from before its start is assessed.

@@ -1,0 +1,62 @@
+import ./curve { Curve, Point }
+import ./units { CubicMetresPerSecond, Discharge }
+
+fn at_second(second: u8) -> Moment { Moment.from_seconds(second) }
+
+// It expects the same discharge at any stage from 0 to 1.
+fn flat(start: u8, discharge: Discharge) -> Rating {
+  points: List<Point> = [Point { stage: 0, discharge }, Point { stage: 1, discharge }]
+  Rating { start: at_second(start), curve: Curve.through(points) else panic("that's a curve") }
+}
+
+// Each entry is of 104, and is filed before there's any rating.
+fn site_with(times: [u8], added: [Rating]) -> Site {
+  var site = Site()
+  for at, time in times {
+    taken_at = at_second(time)
+    _ = site.file(Measurement { taken_at, stage: 1, discharge: 104, hydrographer: "tablet{at}" })
+  }
+
+  for rating in added { _ = site.add_rating(rating, none) }
+  site
+}
+
+fn fit_of(site: Site, number: Size) -> Report {
+  report(sample_rating(site, number) else panic("the site has that rating"))
+}
+
+fn Report.numbers(self) -> List<Int> { @rows.map(row => row.entry.number) }
+
+test "a report runs from its rating's start until the next one's, by time and then by number" {
+  site = site_with([20, 19, 10, 9, 19, 10], [flat(20, 100), flat(10, 100)])
+  expect fit_of(site, 1).numbers() == [1]
+  expect fit_of(site, 2).numbers() == [3, 6, 2, 5]
+  expect sample_rating(site, each(0, 3)) is none
+}
+
+test "a correction takes all of a rating's entries, and assesses them afresh" {
+  site = site_with([10, 11], [flat(10, 100), flat(10, 104)])
+  expect fit_of(site, 1).rows.is_empty()
+  expect fit_of(site, 2).summary == Summary { counted: 2, bias: 0, scatter: 0, run: 0 }
+}
+
+test "an entry that's excluded is listed, but neither counts nor stops a run" {
+  var site = site_with([10, 11, 12], [flat(10, 100)])
+  exclusion = site.exclude(2, Exclusion { reason: :ice, excluded_by: "olga" })
+  expect fit_of(site, 1).rows.map(row => row.exclusion) == [none, exclusion, none]
+  expect fit_of(site, 1).summary == Summary { counted: 2, bias: 4, scatter: 4, run: 2 }
+}
+
+test "an entry is in exactly one report, or in none if no rating had started" (
+  times: List<u8>,
+  starts: [u8; 5],
+) {
+  // There are few times, so that they often tie.
+  added = List.filled_by(5, at => flat(starts[at] % 8, CubicMetresPerSecond.units(at)))
+  site = site_with(times.map(time => time % 8), added)
+  listed = List.filled_by(5, at => fit_of(site, at + 1)).flat_map(each => each.numbers())
+  for entry in site.register {
+    has_started = added.any(rating => rating.start <= entry.measurement.taken_at)
+    expect listed.count(number => number == entry.number) == if has_started { 1 } else { 0 }
+  }
+}
