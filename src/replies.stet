@@ -1,7 +1,10 @@
 // Writes the lines of replies. README.md describes the protocol.
+import ./fit { Report, Row }
+import ./grading { Percent }
 import ./ratings { Assessment, Rating }
 import ./site { Entry, Exclusion, Measurement }
 import ./state { Item, Receipt }
+import ./summary { Summary }
 
 pub fn receipt_line(receipt: Receipt) -> Text {
   claim if receipt is :filed(entry) {
@@ -22,9 +25,21 @@ pub fn item_line(item: Item) -> Text {
   }
 
   match item {
-    :entry(entry) => entry_line(entry)
+    :entry(entry) => "{entry_words(entry)}\n"
     :rating(number, rating) => rating_line(number, rating)
   }
+}
+
+pub fn report_text(report: Report) -> Text {
+  Summary { counted, bias, scatter, run } = report.summary
+  var text = "OK {report.rows.size} {counted} {percent_word(bias)} {percent_word(scatter)} {run}\n"
+  for row in report.rows { text.add(row_line(row)) }
+  text
+}
+
+fn row_line(row: Row) -> Text {
+  ending = if row.exclusion is some(exclusion) { exclusion_words(exclusion) } else { "- -" }
+  "{entry_words(row.entry)} {ending}\n"
 }
 
 fn rating_line(number: Int, rating: Rating) -> Text {
@@ -32,9 +47,9 @@ fn rating_line(number: Int, rating: Rating) -> Text {
   "{number} {rating.start} {points.join(" ")}\n"
 }
 
-fn entry_line(entry: Entry) -> Text {
+fn entry_words(entry: Entry) -> Text {
   Measurement { hydrographer, taken_at, stage, discharge } = entry.measurement
-  "{entry.number} {hydrographer} {taken_at} {stage} {discharge} {assessment_words(entry.assessment)}\n"
+  "{entry.number} {hydrographer} {taken_at} {stage} {discharge} {assessment_words(entry.assessment)}"
 }
 
 // GRADE RATING EXPECTED DIFFERENCE, with a dash for each that the measurement doesn't have.
@@ -43,10 +58,14 @@ fn assessment_words(assessment: Assessment) -> Text {
     :unrated => "unrated - - -"
     :off_curve(rating) => "off_curve {rating} - -"
     :graded(rating, comparison) => {
-      difference = if comparison.difference is some(percent) { "{percent}%" } else { "-" }
+      difference = percent_word(comparison.difference)
       "{comparison.grade.name} {rating} {comparison.expected} {difference}"
     }
   }
+}
+
+fn percent_word(percentage: Percent?) -> Text {
+  if percentage is some(percent) { "{percent}%" } else { "-" }
 }
 
 fn exclusion_words(exclusion: Exclusion) -> Text {

@@ -3,10 +3,10 @@ import time
 import ./curve { Curve, Point }
 import ./ratings { Rating }
 import ./site { Exclusion, Measurement, Reason }
-import ./state { Command, Query }
+import ./state { Command, PageQuery, ReportQuery }
 import ./units { CubicMetresPerSecond, Discharge, Metres, SiteCode, Stage }
 
-pub type Request = command(Command) | list(Query)
+pub type Request = command(Command) | list(PageQuery) | report(ReportQuery)
 
 // Why a request was rejected. The client gets "ERR" and the case's name.
 pub type Rejection =
@@ -48,14 +48,16 @@ pub fn parse(sender: Str, line: [u8]) -> Request {
     ["FILE", code, taken_at, stage, discharge] =>
       :command(:file(parse_site(code), parse_measurement(sender, taken_at, stage, discharge)))
     ["RATE", code, start, ..] => :command(parse_rate(parse_site(code), start, words[3..]))
-    ["REGISTER", code] => :list(Query { listing: :register, code: parse_site(code), skip: 0 })
+    ["REGISTER", code] => :list(PageQuery { listing: :register, code: parse_site(code), skip: 0 })
     ["REGISTER", code, after] =>
-      :list(Query { listing: :register, code: parse_site(code), skip: parse_number(after) })
-    ["RATINGS", code] => :list(Query { listing: :ratings, code: parse_site(code), skip: 0 })
+      :list(PageQuery { listing: :register, code: parse_site(code), skip: parse_number(after) })
+    ["RATINGS", code] => :list(PageQuery { listing: :ratings, code: parse_site(code), skip: 0 })
+    ["FIT", code, number] =>
+      :report(ReportQuery { code: parse_site(code), number: parse_number(number) })
     ["EXCLUDE", code, number, reason] =>
       :command(:exclude(parse_site(code), parse_number(number), parse_exclusion(sender, reason)))
     ["INCLUDE", code, number] => :command(:include(parse_site(code), parse_number(number)))
-    ["FILE" | "RATE" | "REGISTER" | "RATINGS" | "EXCLUDE" | "INCLUDE", ..] =>
+    ["FILE" | "RATE" | "REGISTER" | "RATINGS" | "FIT" | "EXCLUDE" | "INCLUDE", ..] =>
       fail Rejection.wrong_argument_count
     else => fail Rejection.unknown_command
   }

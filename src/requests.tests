@@ -94,6 +94,7 @@ test "every request keeps its site's code as it was written, apart from its case
     and excluded_at == code
   expect parse("office", "INCLUDE {written} 1") is :command(:include(included_at, _))
     and included_at == code
+  expect parse("office", "FIT {written} 1") is :report(asked) and asked.code == code
   for line in ["REGISTER {written}", "REGISTER {written} 1", "RATINGS {written}"] {
     expect parse("office", line) is :list(query) and query.code == code
   }

@@ -4,11 +4,12 @@ must only panic explicitly
 
 import bytes { Bytes }
 import server/state_machine
+import ./fit { Sample }
 import ./ratings { Rating }
 import ./site { Entry, Exclusion, Measurement, Refusal, Site }
 import ./units { SiteCode }
 
-pub shared port Engine = state_machine.Machine<State, Command, Query, Receipt, Refusal, Page>
+pub shared port Engine = state_machine.Machine<State, Command, Query, Receipt, Refusal, Finding>
 
 pub type State { sites: Map<SiteCode, Site> = Map() }
   // **Permanence.** No command loses a site, or changes what an entry's or a rating's number there
@@ -65,9 +66,16 @@ spec fn Command.site_code(self) -> SiteCode {
 
 pub type Receipt = filed(Entry) | rated(number: Int) | excluded(Exclusion) | included
 
+// Each kind of query gets the finding of the same name.
+pub type Query = page(PageQuery) | sample(ReportQuery)
+pub type Finding = page(Page) | sample(Sample?)
+
+// Asks for all that a report needs. Any command can change a report, so it can't be read in pages.
+pub data ReportQuery { code: SiteCode, number: Size }
+
 // Asks for a page of a listing, which starts after its first `skip` items. Listings only grow at
 // the end, so pages that are read at different times fit together.
-pub data Query { listing: Listing, code: SiteCode, skip: Size }
+pub data PageQuery { listing: Listing, code: SiteCode, skip: Size }
 pub type Listing = register | ratings
 
 // `remaining` counts the items from the start of this page to the end of the listing.
@@ -151,7 +159,19 @@ pub fn State.execute(edit self, command: Command) -> Receipt fails Refusal {
   }
 }
 
-pub fn State.look_up(self, query: Query) -> Page {
+pub fn State.look_up(self, query: Query) -> Finding {
+  match query {
+    :page(asked) => :page(@page(asked))
+    :sample(asked) => :sample(@sample(asked))
+  }
+}
+
+// Returns none if the site has no such rating.
+fn State.sample(self, query: ReportQuery) -> Sample? {
+  fit.sample_rating(try @sites.get(query.code), query.number)
+}
+
+fn State.page(self, query: PageQuery) -> Page {
   // **Listings.** A page has the site's own entries or ratings, in order, from just after those
   // that were skipped. It counts all that are left, and is empty only if none are.
   spec total = match query.listing {
@@ -181,7 +201,7 @@ pub fn State.look_up(self, query: Query) -> Page {
 }
 
 // Whether the item is the one with that number in the listing that the query names.
-spec fn State.is_listed(self, query: Query, number: Int, item: Item) -> Bool {
+spec fn State.is_listed(self, query: PageQuery, number: Int, item: Item) -> Bool {
   match item {
     :entry(entry) => query.listing is :register
       and entry.number == number

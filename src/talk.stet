@@ -1,13 +1,15 @@
 // Handles one connection. A reply only tells of what's safely on disk.
+import cores
 import error
 import net
 import server/listener
 import server/state_machine
 import ./access { Caller, Staff }
+import ./fit { Sample }
 import ./replies
 import ./requests { Rejection }
 import ./site { Refusal }
-import ./state { Command, Engine, Page, Query, Receipt, State }
+import ./state { Command, Engine, Page, PageQuery, Query, Receipt, ReportQuery, State }
 
 const max_line_size = 64 << 10  // A rating of a few thousand points fits.
 
@@ -108,6 +110,7 @@ fn respond(edit connection: listener.Connection, caller: Caller, line: [u8]) {
       connection.flush()  // Otherwise it's held back while a later request waits for the disk.
     }
     :list(query) => send_listing(edit connection, query)
+    :report(query) => send_report(edit connection, query)
   }
 }
 
@@ -126,15 +129,26 @@ fn execute(command: Command) -> Receipt {
   state_machine.execute(Engine, command)
 }
 
-fn read_page(query: Query) -> Page {
-  claim before state_machine.look_up<State, Command, Query, Receipt>(_, given) { given == query }
+fn read_page(query: PageQuery) -> Page {
+  claim before state_machine.look_up<State, Command, Query, Receipt>(_, given) {
+    given == :page(query)
+  }
 
-  state_machine.look_up(Engine, query)
+  :page(page) = state_machine.look_up(Engine, :page(query)) else panic("that asked for a page")
+  page
+}
+
+fn read_sample(query: ReportQuery) -> Sample? {
+  :sample(sample) = state_machine.look_up(Engine, :sample(query)) else {
+    panic("that asked for a sample")
+  }
+
+  sample
 }
 
 // Sends a count, and then that many lines. It holds one page at a time, however long the listing
 // is, and leaves out whatever is added after the first page was read.
-fn send_listing(edit connection: listener.Connection, query: Query) {
+fn send_listing(edit connection: listener.Connection, query: PageQuery) {
   // **Pages.** Each is of the listing that was asked for, and starts where the one before it ended.
   claim read_page called
   claim before read_page(asked) { asked.code == query.code and asked.listing == query.listing }
@@ -168,12 +182,24 @@ fn send_listing(edit connection: listener.Connection, query: Query) {
     sent += lines.size
     if sent == count { return }
 
-    page = read_page(Query { ..query, skip: query.skip + sent }) catch e {
+    page = read_page(PageQuery { ..query, skip: query.skip + sent }) catch e {
       // An ERR line here would be counted as part of the listing.
       Log.line("can't finish a listing: {e}")
       fail listener.EndReason.aborted
     }
   }
+}
+
+fn send_report(edit connection: listener.Connection, query: ReportQuery) {
+  connection.send(write_report(query).value)
+}
+
+// The whole report comes from one sample, so it shows the site at one instant. It's worked out on
+// another thread, so that a long one doesn't hold up the tablets.
+fn write_report(query: ReportQuery) -> Frozen<Text> {
+  sample = read_sample(query) else fail Refusal.not_found
+  cores.compute(() => Frozen.of(replies.report_text(fit.report(sample))))
+    else fail error.new(503, "the report was given up")
 }
 
 // The listener calls this whenever a connection ends, unless handle_connection returned normally.

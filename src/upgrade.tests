@@ -59,3 +59,16 @@ test "an old folder keeps every rating, number and grade, even where a resent ra
     expect send("ann", "FILE TEME 2026-06-01T10:00:00Z 0.5 5") == "OK 3 excellent 4 5.0000 0.00%"
   })
 }
+
+test "an old folder has no exclusions, and its entries can be reported on and excluded" {
+  with_old_folder(() => {
+    expect send("ann", "AUTH {token_of("ann")}") == "OK ann"
+    expect send("ann", "FIT TEME 1") == "OK 0 0 - - 0"
+    expect send("ann", "EXCLUDE TEME 2 slip") == "OK slip ann"
+    expect send("ann", "FIT TEME 3") == """
+      OK 2 1 -90.00% 90.00% -1
+      1 ann 2026-04-01T10:00:00.000Z 0.500 5.0000 poor 3 50.0000 -90.00% - -
+      2 ann 2026-05-01T10:00:00.000Z 0.500 5.0000 poor 3 50.0000 -90.00% slip ann
+      """
+  })
+}

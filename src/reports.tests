@@ -1,0 +1,116 @@
+// The office sees how a site's entries fit a rating.
+import time
+import server/scenarios
+import ./clients { send, with_office }
+
+with scenarios
+
+const mistyped = "FILE WYE 2026-07-01T10:00:00Z 1 110"
+
+fn ask(request: Str) -> Text { send("olga", request) }
+
+fn first_line(request: Str) -> Text { ask(request).cut('\n').0 }
+
+// The site has one rating and seven entries, of which the fourth is mistyped.
+fn with_wye(scene: fn()) {
+  with_office(() => {
+    expect ask("RATE WYE 2026-01-01 0:0 1:10 2:30") == "OK 1"
+    expect ask("FIT WYE 1") == "OK 0 0 - - 0"
+    filings = [
+      ("ann", "FILE WYE 2026-02-01T10:00:00Z 1 9.9"),
+      ("ann", "FILE WYE 2026-06-01T10:00:00Z 1.5 22.2"),
+      ("ann", "FILE WYE 2026-05-01T10:00:00Z 0.5 5.45"),
+      ("ann", mistyped),
+      ("bo", "FILE WYE 2026-07-01T11:00:00+01:00 1 11"),
+      ("ann", "FILE WYE 2026-08-01T10:00:00Z 2.5 43.5"),
+      ("ann", "FILE WYE 2025-12-01T10:00:00Z 1 10"),
+    ]
+    for at, (name, filing) in filings { expect send(name, filing).starts_with("OK {at + 1} ") }
+    scene()
+  })
+}
+
+test "a report lists a rating's entries in order of time, under their figures" {
+  with_wye(() => {
+    expect ask("FIT wye 1") == """
+      OK 6 5 205.80% 206.20% 4
+      1 ann 2026-02-01T10:00:00.000Z 1.000 9.9000 excellent 1 10.0000 -1.00% - -
+      3 ann 2026-05-01T10:00:00.000Z 0.500 5.4500 poor 1 5.0000 9.00% - -
+      2 ann 2026-06-01T10:00:00.000Z 1.500 22.2000 poor 1 20.0000 11.00% - -
+      4 ann 2026-07-01T10:00:00.000Z 1.000 110.0000 poor 1 10.0000 1000.00% - -
+      5 bo 2026-07-01T10:00:00.000Z 1.000 11.0000 poor 1 10.0000 10.00% - -
+      6 ann 2026-08-01T10:00:00.000Z 2.500 43.5000 off_curve 1 - - - -
+      """
+  })
+}
+
+test "an excluded entry is listed but doesn't count, even after it's sent again" {
+  with_wye(() => {
+    expect ask("EXCLUDE WYE 4 slip") == "OK slip olga"
+    expect send("omar", "EXCLUDE WYE 4 other") == "OK slip olga"
+    report = ask("FIT WYE 1")
+    expect report.lines()[0] == "OK 6 4 7.25% 7.75% 3"
+    expect report.lines()[4]
+      == "4 ann 2026-07-01T10:00:00.000Z 1.000 110.0000 poor 1 10.0000 1000.00% slip olga"
+
+    expect send("ann", mistyped) == "OK 4 poor 1 10.0000 1000.00%"
+    expect ask("FIT WYE 1") == report
+  })
+}
+
+test "an entry that's excluded while it's unrated doesn't count under a later rating" {
+  with_wye(() => {
+    expect ask("EXCLUDE WYE 7 ice") == "OK ice olga"
+    expect ask("RATE WYE 2025-01-01 0:0 1:10") == "OK 2"
+    expect ask("FIT WYE 2") == """
+      OK 1 0 - - 0
+      7 ann 2025-12-01T10:00:00.000Z 1.000 10.0000 excellent 2 10.0000 0.00% ice olga
+      """
+  })
+}
+
+test "an error changes nothing, and leaves the connection open" {
+  with_wye(() => {
+    report = ask("FIT WYE 1")
+    for request in ["FIT WYE 0", "FIT LUGG 1", "EXCLUDE WYE 8 ice", "INCLUDE LUGG 1"] {
+      expect ask(request) == "ERR not_found"
+    }
+
+    expect ask("FIT WYE two") == "ERR bad_number"
+    expect ask("FIT WYE") == "ERR wrong_argument_count"
+    expect ask("EXCLUDE WYE 1 Ice") == "ERR bad_reason"
+    for request in ["FIT WYE 1", "FIT WYE 9", "EXCLUDE WYE 1 ice", "INCLUDE WYE 4"] {
+      expect send("ann", request) == "ERR office_only"
+    }
+
+    expect ask("FIT WYE 1") == report
+  })
+}
+
+test "where no flow is expected, none counts as 0.00%, and any other doesn't count" {
+  with_office(() => {
+    expect ask("RATE LUGG 2026-01-01 0:0 0.2:0 1.2:10") == "OK 1"
+    for at, measured in ["1.2 10", "0.1 0", "1.2 9.9999", "0.1 0.05"] {
+      expect send("ann", "FILE LUGG 2026-05-0{at + 1}T10:00:00Z {measured}").starts_with("OK ")
+    }
+
+    expect first_line("FIT LUGG 1") == "OK 4 3 0.00% 0.00% -1"
+    expect ask("FIT LUGG 1").ends_with(" poor 1 0.0000 - - -")
+  })
+}
+
+test "a long report is in order of time from end to end" {
+  with_office(() => {
+    expect ask("RATE USK 2026-01-01 0:0 1:10") == "OK 1"
+    latest = time.parse("2026-06-01T00:00:00Z") else panic("that's a time")
+    _ = send("ann", List.filled_by(3_000, at => "FILE USK {latest - 1m * at} 1 10.3").join("\n"))
+
+    report = ask("FIT USK 1")
+    lines = report.lines()
+    expect lines[0] == "OK 3000 3000 3.00% 3.00% 3000" and lines.size == 3_001
+    for number in 1..=3_000 {
+      expect lines[3_001 - number]
+        == "{number} ann {latest - 1m * (number - 1)} 1.000 10.3000 good 1 10.0000 3.00% - -"
+    }
+  })
+}
