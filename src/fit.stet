@@ -7,6 +7,9 @@ import ./ratings { Rating }
 import ./site { Entry, Exclusion, Measurement, Site }
 import ./summary { Summary }
 
+// What a report is about: one of the site's ratings, or a draft as if it were added now.
+pub type Subject = rating(number: Size) | draft(Rating)
+
 // An entry, without the assessment that it got when it was filed.
 pub data Gauging { number: Int, measurement: Measurement, exclusion: Exclusion? }
 
@@ -18,8 +21,11 @@ pub data Row { entry: Entry, exclusion: Exclusion? }
 pub data Report { summary: Summary, rows: List<Row> }
 
 // Returns none if the site has no such rating.
-pub fn sample_rating(site: Site, number: Size) -> Sample? {
-  sample_against(site, number, try site.ratings.get(number - 1))
+pub fn take_sample(site: Site, subject: Subject) -> Sample? {
+  match subject {
+    :rating(number) => sample_against(site, number, try site.ratings.get(number - 1))
+    :draft(draft) => sample_against(site, site.ratings.size + 1, draft)
+  }
 }
 
 fn sample_against(site: Site, rating_number: Size, rating: Rating) -> Sample {

@@ -22,7 +22,7 @@ fn site_with(times: [u8], added: [Rating]) -> Site {
 }
 
 fn fit_of(site: Site, number: Size) -> Report {
-  report(sample_rating(site, number) else panic("the site has that rating"))
+  report(take_sample(site, :rating(number)) else panic("the site has that rating"))
 }
 
 fn Report.numbers(self) -> List<Int> { @rows.map(row => row.entry.number) }
@@ -31,7 +31,7 @@ test "a report runs from its rating's start until the next one's, by time and th
   site = site_with([20, 19, 10, 9, 19, 10], [flat(20, 100), flat(10, 100)])
   expect fit_of(site, 1).numbers() == [1]
   expect fit_of(site, 2).numbers() == [3, 6, 2, 5]
-  expect sample_rating(site, each(0, 3)) is none
+  expect take_sample(site, :rating(each(0, 3))) is none
 }
 
 test "a correction takes all of a rating's entries, and assesses them afresh" {
@@ -59,4 +59,11 @@ test "an entry is in exactly one report, or in none if no rating had started" (
     has_started = added.any(rating => rating.start <= entry.measurement.taken_at)
     expect listed.count(number => number == entry.number) == if has_started { 1 } else { 0 }
   }
+}
+
+test "a draft gets the report that it has once it's added" (times: List<u8>, starts: [u8; 5]) {
+  added = List.filled_by(5, at => flat(starts[at] % 8, CubicMetresPerSecond.units(at)))
+  before = site_with(times.map(time => time % 8), added[..4])
+  after = site_with(times.map(time => time % 8), added)
+  expect take_sample(before, :draft(added[4])).map(report) == fit_of(after, 5)
 }

@@ -48,8 +48,9 @@ pub fn Period.has(self, time: Moment) -> Bool {
   @start <= time and not (@end is some(end) and end <= time)
 }
 
-// Returns when the rating with that number and start is in force. A report tests each entry against
-// this, where `find_in_force` would go through all the ratings for each.
+// Returns when the rating with that number and start is in force. It's one of `ratings`, or the
+// next to be added. A report tests each entry against this, where `find_in_force` would go through
+// all the ratings for each.
 pub fn period_in_force(ratings: [Rating], number: Size, start: Moment) -> Period {
   var end: Moment? = none
   for at, other in ratings {

@@ -1,11 +1,12 @@
-// The office sees how a site's entries fit a rating.
+// The office sees how a site's entries fit a rating, or a draft of one.
 import time
 import server/scenarios
-import ./clients { send, with_office }
+import ./clients { restart_office, send, with_office }
 
 with scenarios
 
 const mistyped = "FILE WYE 2026-07-01T10:00:00Z 1 110"
+const draft = "WYE 2026-04-01 0:0 1:11 2:33 3:55"
 
 fn ask(request: Str) -> Text { send("olga", request) }
 
@@ -69,6 +70,60 @@ test "an entry that's excluded while it's unrated doesn't count under a later ra
   })
 }
 
+// The draft's report under that number, with entry 4 excluded in those words.
+fn draft_report(number: Int, exclusion: Str) -> Text {
+  """
+    OK 5 4 -0.29% 0.74% -1
+    3 ann 2026-05-01T10:00:00.000Z 0.500 5.4500 excellent {number} 5.5000 -0.91% - -
+    2 ann 2026-06-01T10:00:00.000Z 1.500 22.2000 excellent {number} 22.0000 0.91% - -
+    4 ann 2026-07-01T10:00:00.000Z 1.000 110.0000 poor {number} 11.0000 900.00% {exclusion}
+    5 bo 2026-07-01T10:00:00.000Z 1.000 11.0000 excellent {number} 11.0000 0.00% - -
+    6 ann 2026-08-01T10:00:00.000Z 2.500 43.5000 excellent {number} 44.0000 -1.14% - -
+    """
+}
+
+test "a draft is tried, added and corrected, and no grade in the register changes" {
+  with_wye(() => {
+    register = ask("REGISTER WYE")
+    expect ask("EXCLUDE WYE 4 slip") == "OK slip olga"
+    expect ask("TRY {draft}") == draft_report(2, "slip olga")
+    expect first_line("RATINGS WYE") == "OK 1" and ask("RATINGS WYE").lines().size == 2
+    expect ask("FIT WYE 2") == "ERR not_found"
+
+    expect ask("RATE {draft}") == "OK 2"
+    restart_office()
+    expect ask("FIT WYE 2") == draft_report(2, "slip olga")
+    expect ask("FIT WYE 1") == """
+      OK 1 1 -1.00% 1.00% -1
+      1 ann 2026-02-01T10:00:00.000Z 1.000 9.9000 excellent 1 10.0000 -1.00% - -
+      """
+    expect ask("REGISTER WYE") == register
+    expect ask("TRY WYE 2025-01-01 0:0 1:10") == """
+      OK 1 1 0.00% 0.00% 0
+      7 ann 2025-12-01T10:00:00.000Z 1.000 10.0000 excellent 3 10.0000 0.00% - -
+      """
+
+    // A draft takes the next number even if it's identical to the rating in force.
+    expect ask("TRY {draft}") == draft_report(3, "slip olga")
+
+    for _ in 0..2 { expect send("omar", "INCLUDE WYE 4") == "OK" }
+    restart_office()
+    expect first_line("FIT WYE 2") == "OK 5 5 179.77% 180.59% -1"
+    expect send("omar", "EXCLUDE WYE 4 instrument") == "OK instrument omar"
+    expect ask("RATE WYE 2026-04-01 0:0 3:60 OVER 2") == "OK 3"
+    expect ask("FIT WYE 2") == "OK 0 0 - - 0"
+    expect ask("TRY {draft}") == draft_report(4, "instrument omar")
+  })
+}
+
+test "a draft can be tried at a site that nobody has used, and adds nothing there" {
+  with_office(() => {
+    expect ask("TRY LUGG 2026-01-01 0:0 1:1") == "OK 0 0 - - 0"
+    expect ask("FIT LUGG 1") == "ERR not_found"
+    expect ask("RATE LUGG 2026-01-01 0:0 1:2") == "OK 1"
+  })
+}
+
 test "an error changes nothing, and leaves the connection open" {
   with_wye(() => {
     report = ask("FIT WYE 1")
@@ -79,6 +134,8 @@ test "an error changes nothing, and leaves the connection open" {
     expect ask("FIT WYE two") == "ERR bad_number"
     expect ask("FIT WYE") == "ERR wrong_argument_count"
     expect ask("EXCLUDE WYE 1 Ice") == "ERR bad_reason"
+    expect ask("TRY WYE 2026-04-01 0:0 1:11 OVER 3") == "ERR bad_curve"
+    expect send("ann", "TRY WYE 2026-04-01 0:0 1:11") == "ERR office_only"
     for request in ["FIT WYE 1", "FIT WYE 9", "EXCLUDE WYE 1 ice", "INCLUDE WYE 4"] {
       expect send("ann", request) == "ERR office_only"
     }

@@ -53,11 +53,12 @@ pub fn parse(sender: Str, line: [u8]) -> Request {
       :list(PageQuery { listing: :register, code: parse_site(code), skip: parse_number(after) })
     ["RATINGS", code] => :list(PageQuery { listing: :ratings, code: parse_site(code), skip: 0 })
     ["FIT", code, number] =>
-      :report(ReportQuery { code: parse_site(code), number: parse_number(number) })
+      :report(ReportQuery { code: parse_site(code), subject: :rating(parse_number(number)) })
+    ["TRY", code, start, ..] => :report(parse_try(parse_site(code), start, words[3..]))
     ["EXCLUDE", code, number, reason] =>
       :command(:exclude(parse_site(code), parse_number(number), parse_exclusion(sender, reason)))
     ["INCLUDE", code, number] => :command(:include(parse_site(code), parse_number(number)))
-    ["FILE" | "RATE" | "REGISTER" | "RATINGS" | "FIT" | "EXCLUDE" | "INCLUDE", ..] =>
+    ["FILE" | "RATE" | "REGISTER" | "RATINGS" | "FIT" | "TRY" | "EXCLUDE" | "INCLUDE", ..] =>
       fail Rejection.wrong_argument_count
     else => fail Rejection.unknown_command
   }
@@ -83,6 +84,11 @@ fn parse_rate(code: SiteCode, start: Str, words: [Str]) -> Command {
   [number] = words[at + 1..] else fail Rejection.bad_number
   over = parse_number(number)
   :rate_over(code, parse_rating(start, words[..at]), over)
+}
+
+fn parse_try(code: SiteCode, start: Str, points: [Str]) -> ReportQuery {
+  if points.has("OVER") { fail Rejection.bad_curve }
+  ReportQuery { code, subject: :draft(parse_rating(start, points)) }
 }
 
 fn parse_rating(start: Str, points: [Str]) -> Rating {

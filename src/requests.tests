@@ -60,6 +60,8 @@ test "a rating holds the very values on its line" (curve: Curve, second: u32, ov
     == :command(:rate("A", Rating { start, curve }))
   expect parse("office", "RATE A {start} {points.join(" ")} OVER {over}")
     == :command(:rate_over("A", Rating { start, curve }, over))
+  expect parse("office", "TRY A {start} {points.join(" ")}")
+    == :report(ReportQuery { code: "A", subject: :draft(Rating { start, curve }) })
 }
 
 test "OVER is followed by just one number, of the kind that REGISTER takes" {
@@ -94,7 +96,10 @@ test "every request keeps its site's code as it was written, apart from its case
     and excluded_at == code
   expect parse("office", "INCLUDE {written} 1") is :command(:include(included_at, _))
     and included_at == code
-  expect parse("office", "FIT {written} 1") is :report(asked) and asked.code == code
+  for line in ["FIT {written} 1", "TRY {written} 2026-05-01 0:0 1:5"] {
+    expect parse("office", line) is :report(query) and query.code == code
+  }
+
   for line in ["REGISTER {written}", "REGISTER {written} 1", "RATINGS {written}"] {
     expect parse("office", line) is :list(query) and query.code == code
   }
@@ -117,4 +122,16 @@ expect parse("olga", each("EXCLUDE A/1 1 ice", "INCLUDE A/1 1")) fails :bad_site
 test "EXCLUDE has three arguments, and INCLUDE has two" {
   line = each("EXCLUDE A 1", "EXCLUDE A 1 ice weed", "INCLUDE A", "INCLUDE A 1 ice")
   expect parse("olga", line) fails :wrong_argument_count
+}
+
+expect parse("olga", each("FIT A", "FIT A 1 1", "TRY", "TRY A")) fails :wrong_argument_count
+expect parse("olga", "FIT A {each("-1", "1.0", "99999999999999999999")}") fails :bad_number
+expect parse("olga", "TRY A 2026-05-01 {each("", "0:0", "0:5 1:0")}") fails :bad_curve
+expect parse("olga", "TRY A 2026-02-30 0:0 1:5") fails :bad_time
+expect parse("olga", "TRY A 2026-05-01 0:0 x:5") fails :bad_stage
+expect parse("olga", "TRY OVER 2026-05-01 0:0 1:5") succeeds
+
+test "a draft can't have OVER, whatever is around it" {
+  points = each("0:0 1:5", "0:0 x:5", "")
+  expect parse("olga", "TRY A 2026-05-01 {points} OVER {each("1", "two", "")}") fails :bad_curve
 }

@@ -4,7 +4,7 @@ must only panic explicitly
 
 import bytes { Bytes }
 import server/state_machine
-import ./fit { Sample }
+import ./fit { Sample, Subject }
 import ./ratings { Rating }
 import ./site { Entry, Exclusion, Measurement, Refusal, Site }
 import ./units { SiteCode }
@@ -71,7 +71,7 @@ pub type Query = page(PageQuery) | sample(ReportQuery)
 pub type Finding = page(Page) | sample(Sample?)
 
 // Asks for all that a report needs. Any command can change a report, so it can't be read in pages.
-pub data ReportQuery { code: SiteCode, number: Size }
+pub data ReportQuery { code: SiteCode, subject: Subject }
 
 // Asks for a page of a listing, which starts after its first `skip` items. Listings only grow at
 // the end, so pages that are read at different times fit together.
@@ -168,7 +168,8 @@ pub fn State.look_up(self, query: Query) -> Finding {
 
 // Returns none if the site has no such rating.
 fn State.sample(self, query: ReportQuery) -> Sample? {
-  fit.sample_rating(try @sites.get(query.code), query.number)
+  site = @sites.get(query.code) else return fit.take_sample(Site(), query.subject)
+  fit.take_sample(site, query.subject)
 }
 
 fn State.page(self, query: PageQuery) -> Page {
