@@ -1,6 +1,6 @@
 // The office sees how a site's entries fit a rating, or a draft of one.
 import time
-import server/scenarios
+import server/scenarios { set_disk_fault, wait, write_bytes }
 import ./clients { restart_office, send, with_office }
 
 with scenarios
@@ -156,18 +156,50 @@ test "where no flow is expected, none counts as 0.00%, and any other doesn't cou
   })
 }
 
-test "a long report is in order of time from end to end" {
+// Each entry was taken a minute earlier than the one that was filed before it.
+fn usk_time(number: Int) -> Moment {
+  (time.parse("2026-06-01T00:00:00Z") else panic("that's a time")) - 1m * (number - 1)
+}
+
+fn with_usk(scene: fn()) {
   with_office(() => {
     expect ask("RATE USK 2026-01-01 0:0 1:10") == "OK 1"
-    latest = time.parse("2026-06-01T00:00:00Z") else panic("that's a time")
-    _ = send("ann", List.filled_by(3_000, at => "FILE USK {latest - 1m * at} 1 10.3").join("\n"))
+    _ = send("ann", List.filled_by(3_000, at => "FILE USK {usk_time(at + 1)} 1 10.3").join("\n"))
+    scene()
+  })
+}
 
+test "a long report is in order of time from end to end" {
+  with_usk(() => {
     report = ask("FIT USK 1")
     lines = report.lines()
     expect lines[0] == "OK 3000 3000 3.00% 3.00% 3000" and lines.size == 3_001
     for number in 1..=3_000 {
       expect lines[3_001 - number]
-        == "{number} ann {latest - 1m * (number - 1)} 1.000 10.3000 good 1 10.0000 3.00% - -"
+        == "{number} ann {usk_time(number)} 1.000 10.3000 good 1 10.0000 3.00% - -"
     }
+  })
+}
+
+test "a long report shows the site as it began, whatever changes while it's being sent" {
+  with_usk(() => {
+    request = each("FIT USK 1", "TRY USK 2026-02-01 0:0 1:11")
+    expect ask("EXCLUDE USK 2 weed") == "OK weed olga"
+    before = ask(request)
+
+    // A slow filing holds the report back until Olga has stopped reading. The server then waits to
+    // send, with most of the lines still to go.
+    set_disk_fault(:slow(1s))
+    requests = "FILE TAY 2026-05-01T10:00:00Z 1 1\n{request}\n"
+    expect write_bytes("olga", requests, 10ms).bytes().is_empty()
+    wait(5s)
+    set_disk_fault(:ok)
+
+    expect send("omar", "EXCLUDE USK 1 ice\nINCLUDE USK 2") == "OK ice omar\nOK"
+    expect send("bo", "FILE USK {usk_time(3)} 1 9").starts_with("OK 3001 ")
+    expect send("omar", "RATE USK {usk_time(100)} 0:0 1:12") == "OK 2"
+
+    expect write_bytes("olga", "", 10s).bytes() == "OK 1 unrated - - -\n{before}\n"
+    expect first_line(request).starts_with("OK 2900 2900 ")
   })
 }
