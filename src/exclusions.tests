@@ -1,6 +1,7 @@
 // The office excludes entries, and includes them again.
-import server/scenarios { set_disk_fault, wait }
-import ./clients { restart_office, send, with_office }
+import tasks
+import server/scenarios { power_loss, send_sigterm, set_disk_fault, start, wait }
+import ./clients { office_and_field, reconnect, restart_office, send, with_office }
 
 with scenarios
 
@@ -69,5 +70,47 @@ test "an exclusion that can't be saved isn't made" {
     set_disk_fault(:ok)
     wait(1m)
     expect send("omar", "EXCLUDE WYE 1 weed") == "OK weed omar"
+  })
+}
+
+// Returns the last two columns of each entry's line in a report, or none if that wasn't sent.
+fn read_exclusions(reader: Str) -> List<Text>? {
+  report = send(reader, "TRY WYE 2026-01-01 0:0 1:110")
+  if not report.starts_with("OK ") { return none }
+  report.lines()[1..].map(line => line.words().list().last_items(2).join(" "))
+}
+
+test "whatever fails, an EXCLUDE or INCLUDE that was confirmed or reported is kept" {
+  set_time_limit(120s)
+  is_restarted = each(false, true)
+  with_one_entry(() => {
+    expect send("bo", filing) == "OK 2 unrated - - -"
+    expect send("olga", "EXCLUDE WYE 2 weed") == "OK weed olga"
+    (before, after) = (["- -", "weed olga"], ["ice olga", "- -"])
+
+    (is_confirmed, seen) = simulate(() => {
+      (excluded, (included, reported)) = tasks.all(
+        () => send("olga", "EXCLUDE WYE 1 ice"),
+        () => (send("omar", "INCLUDE WYE 2"), read_exclusions("omar")),
+      )
+      if is_restarted {
+        send_sigterm()
+        start([])
+      }
+
+      ([excluded == "OK ice olga", included == "OK"], reported)
+    })
+
+    reconnect(office_and_field)
+    kept = read_exclusions("olga") else panic("the faults are over")
+    for at in 0..2 {
+      is_promised = is_confirmed[at] or (seen is some(shown) and shown[at] == after[at])
+      expect kept[at] == after[at] or (kept[at] == before[at] and not is_promised)
+    }
+
+    power_loss()
+    start([])
+    reconnect(office_and_field)
+    expect read_exclusions("olga") == kept
   })
 }
