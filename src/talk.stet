@@ -3,6 +3,7 @@ import cores
 import error
 import net
 import server/listener
+import server/slots
 import server/state_machine
 import ./access { Caller, Staff }
 import ./fit { Sample }
@@ -190,16 +191,19 @@ fn send_listing(edit connection: listener.Connection, query: PageQuery) {
   }
 }
 
+// Reports are written one at a time. Otherwise a burst of them would have the engine make all their
+// samples at once, while the tablets waited. A slow reader doesn't keep its turn.
 fn send_report(edit connection: listener.Connection, query: ReportQuery) {
-  connection.send(write_report(query).value)
+  some(some(text)) = slots.run_when_free("reports", () => 1, forever, () => write_report(query))
+    else fail error.new(503, "the report was canceled")
+  connection.send(text.value)
 }
 
 // The whole report comes from one sample, so it shows the site at one instant. It's worked out on
-// another thread, so that a long one doesn't hold up the tablets.
-fn write_report(query: ReportQuery) -> Frozen<Text> {
+// another thread, so that a long one doesn't hold up the tablets. Returns none if that's canceled.
+fn write_report(query: ReportQuery) -> Frozen<Text>? {
   sample = read_sample(query) else fail Refusal.not_found
   cores.compute(() => Frozen.of(replies.report_text(fit.report(sample))))
-    else fail error.new(503, "the report was given up")
 }
 
 // The listener calls this whenever a connection ends, unless handle_connection returned normally.
