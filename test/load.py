@@ -1,5 +1,5 @@
 #!/usr/bin/env python3
-"""Runs the built server on real sockets, with many tablets, a kill and the longest rating.
+"""Runs the built server on real sockets, with many tablets, a kill, the longest rating and reports.
 
 The test runner sets PROGRAM and PORT. An argument sets how many measurements each tablet files.
 """
@@ -9,6 +9,8 @@ import subprocess
 import sys
 import time
 from concurrent.futures import ThreadPoolExecutor
+from decimal import ROUND_HALF_UP, Decimal
+from itertools import groupby
 
 PORT = int(os.environ["PORT"])
 TABLETS = [f"tablet{index}" for index in range(200)]
@@ -40,9 +42,15 @@ class Client:
         return self.lines.readline().split()
 
     def listing(self, request):
-        status, count = self.ask(request)
+        figures, lines = self.report(request)
+        assert figures == []
+        return lines
+
+    def report(self, request):
+        """Returns the words after the count, and the lines."""
+        status, count, *figures = self.ask(request)
         assert status == "OK", count
-        return [self.lines.readline().split() for _ in range(int(count))]
+        return figures, [self.lines.readline().split() for _ in range(int(count))]
 
 
 def file_all(name):
@@ -79,6 +87,33 @@ def check_register(receipts):
     assert [(int(entry[0]), entry[1], float(entry[4])) for entry in register] == receipts
 
 
+def check_report(request, rating, receipts):
+    """Entry 1 is excluded, and the curve expects 100, so each percentage is a whole number."""
+    figures, lines = Client("office").report(request)
+    percentages = [discharge - 100 for _, _, discharge in receipts]
+    assert [(int(line[0]), line[6], line[8]) for line in lines] == [
+        (at + 1, rating, f"{percent}.00%") for at, percent in enumerate(percentages)
+    ]
+    assert [line[9:] for line in lines] == [["ice", "office"]] + [["-", "-"]] * (len(lines) - 1)
+
+    counted = percentages[1:]
+    means = [Decimal(total) / len(counted) for total in (sum(counted), sum(map(abs, counted)))]
+    side, run = next(groupby((each > 0) - (each < 0) for each in reversed(counted)))
+    assert figures == [
+        str(len(counted)),
+        *(f"{mean.quantize(Decimal('0.01'), ROUND_HALF_UP) + 0}%" for mean in means),
+        str(side * len(list(run))),
+    ], figures
+
+
+def check_reports_at_once(receipts):
+    points = " ".join(f"{stage}:{stage}" for stage in range(6700))
+    longest_draft = f"TRY AVON 2026-01-01 {points}".ljust(MAX_LINE_SIZE)
+    requests = [("FIT AVON 1", "1"), (longest_draft, "2")] * 5
+    with ThreadPoolExecutor(len(requests)) as pool:
+        list(pool.map(lambda each: check_report(*each, receipts), requests))
+
+
 server = start_server(PORT)
 try:
     assert server.stdout.readline(), "the server didn't start"
@@ -98,11 +133,13 @@ try:
     finally:
         second.kill()
 
+    assert Client("office").ask("EXCLUDE AVON 1 ice") == ["OK", "ice", "office"]
     server.kill()
     server.wait()
     server = start_server(PORT)
     assert server.stdout.readline(), "the server didn't start again"
     check_register(receipts)
+    check_reports_at_once(receipts)
     reply = Client("office").ask("FILE AVON 2026-05-02T10:00:00Z 100 100")
     assert reply[:3] == ["OK", str(len(receipts) + 1), "excellent"], reply
 
