@@ -46,6 +46,10 @@ spec fn State.ratings_at(self, code: SiteCode) -> [Rating] {
   if @sites.get(code) is some(site) { site.ratings } else { [] }
 }
 
+spec fn State.exclusion_at(self, code: SiteCode, number: Int) -> Exclusion? {
+  if @sites.get(code) is some(site) { site.exclusions.get(number) } else { none }
+}
+
 pub State is Bytes
 
 pub type Command =
@@ -132,6 +136,28 @@ pub fn State.execute(edit self, command: Command) -> Receipt fails Refusal {
     }
   }
 
+  // **Excluding and including.** Either is accepted exactly if the site has the entry. One that's
+  // already excluded keeps its exclusion, which is the one in the receipt.
+  claim if command is :exclude(_, number, _) | :include(_, number) {
+    @ratings_at(named) == old_ratings
+      and if 1 <= number <= old_register.size { succeeds } else { fails Refusal.not_found }
+  }
+
+  claim if succeeds and command is :exclude(_, number, asked) {
+    kept = (old self).exclusion_at(named, number) else asked
+    result == :excluded(kept) and @exclusion_at(named, number) == kept
+  }
+
+  claim if succeeds and command is :include(_, number) {
+    result is :included and @exclusion_at(named, number) is none
+  }
+
+  // Nothing else excludes or includes an entry, not even filing it again.
+  claim every number: Int {
+    (command is :exclude(_, changed, _) | :include(_, changed) and changed == number)
+      or @exclusion_at(named, number) == (old self).exclusion_at(named, number)
+  }
+
   // **Refusals** change nothing.
   claim if fails { @sites == old @sites }
 
@@ -160,6 +186,11 @@ pub fn State.execute(edit self, command: Command) -> Receipt fails Refusal {
 }
 
 pub fn State.look_up(self, query: Query) -> Finding {
+  claim match query {
+    :page(asked) => result == :page(@page(asked))
+    :sample(asked) => result == :sample(@sample(asked))
+  }
+
   match query {
     :page(asked) => :page(@page(asked))
     :sample(asked) => :sample(@sample(asked))

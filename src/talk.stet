@@ -82,8 +82,16 @@ fn respond(edit connection: listener.Connection, caller: Caller, line: [u8]) {
     if command is :file(_, filed) { filed.hydrographer == caller.name }
   }
 
+  claim before execute(command) {
+    if command is :exclude(_, _, exclusion) { exclusion.excluded_by == caller.name }
+  }
+
   claim before send_listing(_, query) {
     last requests.parse(_, line) returned :list(asked) and asked == query
+  }
+
+  claim before send_report(_, query) {
+    last requests.parse(_, line) returned :report(asked) and identical(asked, query)
   }
 
   claim if fails Rejection(_) { execute never called }
@@ -91,8 +99,13 @@ fn respond(edit connection: listener.Connection, caller: Caller, line: [u8]) {
   // **Service.** A request that parses, from a caller who may make it, is passed on.
   claim requests.parse(_, line) called
   claim after requests.parse(_, _) returned asked {
-    if caller.is_office or asked is :command(:file(_, _)) { execute called or send_listing called }
+    if caller.is_office or asked is :command(:file(_, _)) {
+      execute called or send_listing called or send_report called
+    }
   }
+
+  // **Reports** change nothing.
+  claim if requests.parse(_, _) returned :report(_) { execute never called }
 
   // **Receipts.** A command is only answered with the receipt that the engine gave for it.
   claim before listener.Connection.send(_, reply) {
