@@ -52,6 +52,10 @@ pub fn Period.has(self, time: Moment) -> Bool {
 // next to be added. A report tests each entry against this, where `find_in_force` would go through
 // all the ratings for each.
 pub fn period_in_force(ratings: [Rating], number: Size, start: Moment) -> Period {
+  claim every time: Moment {
+    result.has(time) == is_in_force(ratings, number, start, time)
+  }
+
   var end: Moment? = none
   for at, other in ratings {
     takes_over = other.start > start or (other.start == start and at + 1 > number)
@@ -59,6 +63,13 @@ pub fn period_in_force(ratings: [Rating], number: Size, start: Moment) -> Period
   }
 
   Period { start, end }
+}
+
+// Whether the rating with that number and start had started by then, and none had taken over.
+pub spec fn is_in_force(ratings: [Rating], number: Int, start: Moment, time: Moment) -> Bool {
+  start <= time and every at, other in ratings {
+    other.start > time or other.start < start or (other.start == start and at < number)
+  }
 }
 
 pub fn assess(
@@ -85,6 +96,11 @@ pub fn assess_against(
   stage: Stage,
   measured: Discharge,
 ) -> Assessment {
+  claim match rating.curve.discharge_at(stage) {
+    none => result == :off_curve(number)
+    some(expected) => result == :graded(number, grading.compare(measured, expected))
+  }
+
   expected = rating.curve.discharge_at(stage) else return :off_curve(number)
   :graded(number, grading.compare(measured, expected))
 }
