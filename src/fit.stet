@@ -22,6 +22,19 @@ pub data Report { summary: Summary, rows: List<Row> }
 
 // Returns none if the site has no such rating.
 pub fn take_sample(site: Site, subject: Subject) -> Sample? {
+  claim if subject is :rating(number) { (result is not none) == (1 <= number <= site.ratings.size) }
+  claim if subject is :rating(number) and result is some(sample) {
+    sample.rating_number == number and sample.rating == site.ratings[number - 1]
+  }
+
+  claim if subject is :draft(draft) {
+    result is some(sample)
+      and sample.rating_number == site.ratings.size + 1
+      and sample.rating == draft
+  }
+
+  claim if result is some(sample) { is_sample_of(site, sample) }
+
   match subject {
     :rating(number) => sample_against(site, number, try site.ratings.get(number - 1))
     :draft(draft) => sample_against(site, site.ratings.size + 1, draft)
@@ -29,9 +42,19 @@ pub fn take_sample(site: Site, subject: Subject) -> Sample? {
 }
 
 fn sample_against(site: Site, rating_number: Size, rating: Rating) -> Sample {
+  claim result.rating_number == rating_number and result.rating == rating
+  claim is_sample_of(site, result)
+
   period = ratings.period_in_force(site.ratings, rating_number, rating.start)
   var gaugings = List<Gauging>()
-  for entry in site.register {
+  for at, entry in site.register {
+    invariant is_by_number(gaugings)
+    invariant every gauging in gaugings { gauging.number <= at and is_copied(site, gauging) }
+    invariant every gauging in gaugings { period.has(gauging.measurement.taken_at) }
+    invariant every done in 0..at {
+      if period.has(site.register[done].measurement.taken_at) { has_number(gaugings, done + 1) }
+    }
+
     Entry { number, measurement, .. } = entry
     if period.has(measurement.taken_at) {
       gaugings.push(Gauging { number, measurement, exclusion: site.exclusions.get(number) })
@@ -41,15 +64,67 @@ fn sample_against(site: Site, rating_number: Size, rating: Rating) -> Sample {
   Sample { rating_number, rating, gaugings }
 }
 
-pub fn report(sample: Sample) -> Report {
-  var rows = sample.gaugings.map(gauging => assess_afresh(sample, gauging))
+// Whether it has each entry at whose time its rating is in force, once, and has nothing else.
+spec fn is_sample_of(site: Site, sample: Sample) -> Bool {
+  is_by_number(sample.gaugings)
+    and (every gauging in sample.gaugings {
+      is_copied(site, gauging) and covers(site, sample, gauging.measurement.taken_at)
+    })
+    and (every at, entry in site.register {
+      if covers(site, sample, entry.measurement.taken_at) { has_number(sample.gaugings, at + 1) }
+    })
+}
 
-  // The sort is stable, so ties stay in order of number.
-  rows.sort_by_int(row => row.entry.measurement.taken_at.micros())
+spec fn covers(site: Site, sample: Sample, time: Moment) -> Bool {
+  ratings.is_in_force(site.ratings, sample.rating_number, sample.rating.start, time)
+}
+
+spec fn is_copied(site: Site, gauging: Gauging) -> Bool {
+  1 <= gauging.number <= site.register.size
+    and gauging.measurement == site.register[gauging.number - 1].measurement
+    and gauging.exclusion == site.exclusions.get(gauging.number)
+}
+
+spec fn is_by_number(gaugings: [Gauging]) -> Bool {
+  every later in 0..gaugings.size {
+    every earlier in 0..later { gaugings[earlier].number < gaugings[later].number }
+  }
+}
+
+spec fn has_number(gaugings: [Gauging], number: Int) -> Bool {
+  any gauging in gaugings { gauging.number == number }
+}
+
+pub fn report(sample: Sample) -> Report {
+  // **Rows.** There's one for each gauging, in order of time, with ties in order of number.
+  claim is_permutation(result.rows, sample.gaugings.map(gauging => assess_afresh(sample, gauging)))
+  claim every later in 0..result.rows.size {
+    every earlier in 0..later {
+      is_in_order(result.rows[earlier].entry, result.rows[later].entry)
+    }
+  }
+
+  // **Figures** are those of the rows that count, in that order.
+  claim result.summary == summary.summarize(result.rows.filter_map(counted_percentage))
+
+  var rows = sample.gaugings.map(gauging => assess_afresh(sample, gauging))
+  rows.sort_by(row => (row.entry.measurement.taken_at, row.entry.number))
   Report { summary: summary.summarize(rows.filter_map(counted_percentage)), rows }
 }
 
+spec fn is_in_order(earlier: Entry, later: Entry) -> Bool {
+  earlier.measurement.taken_at < later.measurement.taken_at
+    or (earlier.measurement.taken_at == later.measurement.taken_at
+      and earlier.number <= later.number)
+}
+
 fn assess_afresh(sample: Sample, gauging: Gauging) -> Row {
+  spec filed = gauging.measurement
+  claim result.entry.number == gauging.number and result.entry.measurement == filed
+  claim result.exclusion == gauging.exclusion
+  claim result.entry.assessment
+    == ratings.assess_against(sample.rating_number, sample.rating, filed.stage, filed.discharge)
+
   Gauging { number, measurement, exclusion } = gauging
   assessment = ratings.assess_against(
     sample.rating_number, sample.rating, measurement.stage, measurement.discharge,
@@ -59,9 +134,39 @@ fn assess_afresh(sample: Sample, gauging: Gauging) -> Row {
 
 // Returns none unless the row counts.
 fn counted_percentage(row: Row) -> Percent? {
+  claim if row.exclusion is not none { result is none }
+  claim if row.exclusion is none {
+    match row.entry.assessment {
+      :unrated | :off_curve(_) => result is none
+      :graded(_, comparison) => result == comparison.difference
+    }
+  }
+
   if row.exclusion is none and row.entry.assessment is :graded(_, comparison) {
     comparison.difference
   } else {
     none
   }
+}
+
+// An entry is in the sample of the rating that a filing at its time would be graded against now,
+// and in no other. So it's in exactly one, or in none if no rating had started.
+pub proof fn entry_is_in_one_sample(site: Site, at: Size, number: Size) {
+  require at < site.register.size
+
+  spec in_force = ratings.find_in_force(site.ratings, site.register[at].measurement.taken_at)
+  claim (take_sample(site, :rating(number)) is some(sample) and has_number(sample.gaugings, at + 1))
+    == (in_force == number - 1)
+}
+
+// A draft is tried on just the entries that it has once it's added.
+pub proof fn draft_is_sampled_as_if_added(before: Site, after: Site, draft: Rating, at: Size) {
+  require after.ratings == before.ratings + [draft] and after.register == before.register
+  require at < before.register.size
+
+  claim take_sample(before, :draft(draft)) is some(tried)
+    and take_sample(after, :rating(after.ratings.size)) is some(added)
+    and tried.rating_number == added.rating_number
+    and tried.rating == added.rating
+    and has_number(tried.gaugings, at + 1) == has_number(added.gaugings, at + 1)
 }

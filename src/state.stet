@@ -199,6 +199,16 @@ pub fn State.look_up(self, query: Query) -> Finding {
 
 // Returns none if the site has no such rating.
 fn State.sample(self, query: ReportQuery) -> Sample? {
+  // **Reports.** A sample is of the site that was named. One that nobody has used has no ratings,
+  // and nothing to try a draft on.
+  claim if @sites.get(query.code) is some(site) {
+    result == fit.take_sample(site, query.subject)
+  } else if query.subject is :draft(_) {
+    result is some(sample) and sample.gaugings.is_empty()
+  } else {
+    result is none
+  }
+
   site = @sites.get(query.code) else return fit.take_sample(Site(), query.subject)
   fit.take_sample(site, query.subject)
 }

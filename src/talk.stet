@@ -10,7 +10,7 @@ import ./fit { Sample }
 import ./replies
 import ./requests { Rejection }
 import ./site { Refusal }
-import ./state { Command, Engine, Page, PageQuery, Query, Receipt, ReportQuery, State }
+import ./state { Command, Engine, Finding, Page, PageQuery, Query, Receipt, ReportQuery, State }
 
 const max_line_size = 64 << 10  // A rating of a few thousand points fits.
 
@@ -153,6 +153,16 @@ fn read_page(query: PageQuery) -> Page {
 }
 
 fn read_sample(query: ReportQuery) -> Sample? {
+  claim before state_machine.look_up<State, Command, Query, Receipt>(_, given) {
+    given == :sample(query)
+  }
+
+  claim if succeeds {
+    last state_machine.look_up<State, Command, Query, Receipt, Refusal, Finding>(
+      _, _,
+    ) returned :sample(found) and found == result
+  }
+
   :sample(sample) = state_machine.look_up(Engine, :sample(query)) else {
     panic("that asked for a sample")
   }
@@ -207,6 +217,12 @@ fn send_listing(edit connection: listener.Connection, query: PageQuery) {
 // Reports are written one at a time. Otherwise a burst of them would have the engine make all their
 // samples at once, while the tablets waited. A slow reader doesn't keep its turn.
 fn send_report(edit connection: listener.Connection, query: ReportQuery) {
+  claim before listener.Connection.send(_, _) { state_machine.look_up called }
+  claim before write_report(asked) { asked == query }
+  claim before listener.Connection.send(_, reply) {
+    last write_report returned some(text) and reply == text.value.bytes
+  }
+
   some(some(text)) = slots.run_when_free("reports", () => 1, forever, () => write_report(query))
     else fail error.new(503, "the report was canceled")
   connection.send(text.value)
@@ -215,6 +231,10 @@ fn send_report(edit connection: listener.Connection, query: ReportQuery) {
 // The whole report comes from one sample, so it shows the site at one instant. It's worked out on
 // another thread, so that a long one doesn't hold up the tablets. Returns none if that's canceled.
 fn write_report(query: ReportQuery) -> Frozen<Text>? {
+  claim state_machine.look_up.calls.size == 1
+  claim before read_sample(asked) { asked == query }
+  claim before fit.report(given) { last read_sample returned some(sample) and given == sample }
+
   sample = read_sample(query) else fail Refusal.not_found
   cores.compute(() => Frozen.of(replies.report_text(fit.report(sample))))
 }
