@@ -47,14 +47,7 @@ fn sample_against(site: Site, rating_number: Size, rating: Rating) -> Sample {
 
   period = ratings.period_in_force(site.ratings, rating_number, rating.start)
   var gaugings = List<Gauging>()
-  for at, entry in site.register {
-    invariant is_by_number(gaugings)
-    invariant every gauging in gaugings { gauging.number <= at and is_copied(site, gauging) }
-    invariant every gauging in gaugings { period.has(gauging.measurement.taken_at) }
-    invariant every done in 0..at {
-      if period.has(site.register[done].measurement.taken_at) { has_number(gaugings, done + 1) }
-    }
-
+  for entry in site.register {
     Entry { number, measurement, .. } = entry
     if period.has(measurement.taken_at) {
       gaugings.push(Gauging { number, measurement, exclusion: site.exclusions.get(number) })

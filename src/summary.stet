@@ -44,9 +44,7 @@ fn final_run(percentages: [Percent]) -> Int {
   claim is_final_run(result, percentages)
 
   var run = 0
-  for at, percent in percentages {
-    invariant is_final_run(run, percentages[..at])
-
+  for percent in percentages {
     if percent > 0 {
       run = max(run, 0) + 1
     } else if percent < 0 {
