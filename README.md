@@ -1,6 +1,6 @@
 # Gauging register server
 
-A TCP server where field tablets file discharge measurements. It gives each one its site's next number, and grades it against the rating that was in force when it was taken. Office staff add ratings and pull a site's register. NOTES.md has the choices that SPEC.md left open.
+A TCP server where field tablets file discharge measurements. It gives each one its site's next number, and grades it against the rating that was in force when it was taken. Office staff add ratings, pull a site's register, and see how its measurements fit a rating or a draft. NOTES.md has the choices that SPEC.md left open.
 
 ## Running it
 
@@ -11,7 +11,7 @@ A TCP server where field tablets file discharge measurements. It gives each one 
 
 `TOKENS` has a `name:token` pair for each person, and `OFFICE` lists the names of the office staff, with commas. A name is one word, in any script, with no space of any kind. Make each token from 16 random bytes or more, written as one word of at most 1,019 bytes. If `AUTH` couldn't carry a token, the server exits with 2, and says whose it is and why. The connection isn't encrypted, so have tablets reach it through a VPN or a TLS tunnel.
 
-After the first start, set `DATA_THERE=1`, so that a mistyped folder can't begin the numbers again. Stop the server with SIGTERM before you upgrade it, since a new build refuses the log that an old one left in a crash. If you start from an old or partial copy of the folder, the numbers that it lacks are given out again.
+After the first start, set `DATA_THERE=1`, so that a mistyped folder can't begin the numbers again. Stop the server with SIGTERM before you upgrade it, since a new build refuses the log that an old one left in a crash. If you start from an old or partial copy of the folder, the numbers that it lacks are given out again. A release from before `EXCLUDE` can't open a folder that this one has saved.
 
 ## The protocol
 
@@ -32,6 +32,14 @@ A request is one line of words, and the reply begins with `OK` or `ERR`. Here `>
     > RATINGS AVON
     OK 1
     1 2026-01-01T00:00:00.000Z 0.000:0.0000 1.000:10.0000 2.000:50.0000
+    > EXCLUDE AVON 2 ice
+    OK ice olga
+    > TRY AVON 2025-01-01 0:0 1:10
+    OK 1 0 - - 0
+    2 olga 2025-12-30T14:00:00.000Z 0.800 7.9000 excellent 2 8.0000 -1.25% ice olga
+    > FIT AVON 1
+    OK 1 1 3.50% 3.50% 1
+    1 olga 2026-05-01T09:00:00.000Z 1.250 20.7000 good 1 20.0000 3.50% - -
 
 | Request | Who | Reply |
 |-|-|-|
@@ -40,6 +48,10 @@ A request is one line of words, and the reply begins with `OK` or `ERR`. Here `>
 | `RATE site start stage:discharge … [OVER n]` | office | `OK rating` |
 | `REGISTER site [after]` | office | `OK n`, and n lines of `number name time stage discharge grade rating expected difference`. With `after`, only the entries after that number |
 | `RATINGS site` | office | `OK n`, and n lines of `rating start stage:discharge …` |
+| `FIT site rating` | office | `OK n counted bias scatter run`, and n lines as in `REGISTER`, each followed by `reason name` or `- -` |
+| `TRY site start stage:discharge …` | office | as for `FIT` |
+| `EXCLUDE site number reason` | office | `OK reason name` |
+| `INCLUDE site number` | office | `OK` |
 
 - A site is up to 64 letters, digits, `-`, `_` and `.`, and case doesn't matter.
 - A time is in RFC 3339, with its offset. A start is such a time, or a date, which begins at midnight UTC.
@@ -58,9 +70,17 @@ To correct a rating, send another with the same start. Any `RATE` may end with `
 
 So a `RATE` that has added a rating can't undo a correction by being sent again. **But a first `RATE` that never arrived can't be told from a new correction when it's sent again without `OVER`.** It's then added, and replaces whatever was added with that start meanwhile. So use `OVER` whenever a rating is in force at the start, and otherwise check `RATINGS` before you resend.
 
+`FIT` reports on each entry at whose time that rating is in force, as the ratings stand now, so a replaced rating has none. They're in order of the time taken, with ties in order of number, and each is assessed afresh against that rating. `TRY` gives what `FIT` would if its draft were added now, under the site's next rating number, even if the site has an identical rating. With `OVER`, it gets `ERR bad_curve`. A report changes nothing, and shows the site at one instant.
+
+- An entry counts if it has a percentage in the report, and isn't excluded. The others are listed, but play no part in the figures.
+- `bias` is the mean of the counted percentages, as their lines show them, and `scatter` is the mean of their sizes. Each is rounded to the nearest 0.01, with halves away from zero, and is `-` if nothing counts.
+- `run` is how many counted entries in a row, going back from the last, are on one side of the curve: `3` if above, and `-3` if below. One at 0.00% stops the run.
+
+`EXCLUDE` stops an entry from counting, under any rating or draft, until `INCLUDE` undoes that. The reason is `slip`, `ice`, `weed`, `instrument` or `other`. An entry that's already excluded keeps its reason and name, and the reply gives those. `INCLUDE` gets `OK` even if the entry wasn't excluded. Neither changes a receipt, `REGISTER` or `RATINGS`. **Either takes effect again if it's resent after the other.** So if someone may have changed the entry since a reply was lost, look at a report before you resend.
+
 A client may send several requests at once. With more than a few thousand, it has to read the replies as it sends.
 
-Every other error changes nothing: `bad_site`, `bad_time`, `bad_stage`, `bad_discharge`, `bad_curve`, `bad_number`, `wrong_argument_count`, `office_only`, `not_in_force` and `replaced`. The connection closes after `unknown_command`, `line_too_long` (over 64 KiB, or 1 KiB for `AUTH`), and any error in reply to the first line (`sign_in_first`, `bad_token` or `try_again`).
+Every other error changes nothing: `bad_site`, `bad_time`, `bad_stage`, `bad_discharge`, `bad_curve`, `bad_number`, `bad_reason`, `wrong_argument_count`, `office_only`, `not_in_force`, `replaced` and `not_found`, which is for the number of a rating or an entry that the site doesn't have. The connection closes after `unknown_command`, `line_too_long` (over 64 KiB, or 1 KiB for `AUTH`), and any error in reply to the first line (`sign_in_first`, `bad_token` or `try_again`).
 
 ## What's proved
 
@@ -70,6 +90,7 @@ Every other error changes nothing: `bad_site`, `bad_time`, `bad_stage`, `bad_dis
 - A measurement that's new to a site takes the next number there, and is all that's entered. One that's already there gets the entry that it has, and changes nothing.
 - A `RATE` is answered or refused by the four rules above. A rating that's added takes its site's next number, and is all that's added. A refusal changes nothing, and no command touches another site.
 - A command that has added a rating never adds another, whatever the site has gained before it's sent again.
+- An `EXCLUDE` or `INCLUDE` is accepted exactly if the site has that entry, and does what's said above. No other command excludes or includes an entry, not even filing it again.
 - A page of a listing holds that site's own entries or ratings, in order and under their own numbers, and counts those that are left.
 - A receipt is the same whatever other hydrographers have measured. It does show how many entries the site has, and what its rating expects.
 
@@ -83,10 +104,18 @@ These proofs are about the data in memory. They assume that memory doesn't run o
 - The percentage is negative if less was measured than expected, and positive if more was. Its size is the exact one, rounded up to 0.01, and it always agrees with the grade. It's missing from a graded entry only if water flowed where none was expected.
 - The line for a filing's receipt or an entry has that entry's number first, and its percentage last. The columns between them, including the grade, are only tested.
 
+**Reports** (src/fit.stet and src/summary.stet), from the data in memory:
+
+- A rating has a report exactly if the site has its number. That has each of the site's entries at whose time the rating is in force, once, with its exclusion, and has no others. So an entry is in exactly one rating's report, or in none if no rating had started.
+- A draft takes the site's next number, and has the entries that it would have once it was added.
+- The entries are in order of time and then of number, and each is assessed against the report's rating by the rules for a filing.
+- `counted`, `bias`, `scatter` and `run` follow the rules above, from those same entries in that order. Writing a report out as text is only tested.
+
 **Connections** (src/talk.stet and src/access.stet):
 
-- A caller has the name that the library's token check gave, and is office staff exactly if the list of office names has it. Nobody else can add a rating or read a listing.
-- A request that parses, from a caller who may make it, is passed on as it was parsed, and a filing is in the caller's own name. A request that's rejected runs nothing.
+- A caller has the name that the library's token check gave, and is office staff exactly if the list of office names has it. Nobody else can add a rating, exclude or include an entry, or read a listing or a report.
+- A request that parses, from a caller who may make it, is passed on as it was parsed, and a filing or an exclusion is in the caller's own name. A request that's rejected runs nothing.
+- A `FIT` or `TRY` runs no command, and its report is worked out from a single read of the site.
 - The receipt that's written for a command is the one that the engine gave for it. That every request gets a reply, and that a failure or a refusal gets `ERR`, are only tested.
 - Each page of a listing is asked for from where the one before it ended. If one can't be read after the count was sent, the listing sends nothing more and asks for a reset.
 
@@ -96,15 +125,17 @@ These proofs stop at the parser, and at the calls to Stet's engine, listener and
 
 - That simultaneous requests get replies that some sequential order explains.
 - That through restarts, crashes, power failures and a full or failing disk, numbers stay gapless and are never reused, a confirmed rating is kept and used, one that's sent again adds nothing, and no grade changes.
+- That a confirmed `EXCLUDE` or `INCLUDE` lasts through those same failures.
+- That a report is written out whole and right, even if the site changes while it's being sent.
 - That a data folder from before `OVER`, left at a clean stop, opens as it was.
 - That a mistyped folder is refused under `DATA_THERE=1`, and that a new build refuses a crash's log.
 - That if the server starts, everyone in `TOKENS` can sign in.
-- Reading `TOKENS` and `OFFICE`, parsing requests, including that two spellings of a rating are identical, and the text of errors and of a rating's receipt and line.
+- Reading `TOKENS` and `OFFICE`, parsing requests, including that two spellings of a rating are identical, and the text of errors, of a rating's receipt and line, and of the replies to `EXCLUDE` and `INCLUDE`.
 - That a listing's pages are written out whole, with as many lines as its count says, and that one that can't be finished ends its connection. The test can't tell a reset from a normal close.
 - The limits on a line's size, on silence and on a slow request, each from both sides.
 - That no token appears in a reply, the log or the saved data, unless a client sends one as a site's code.
 
-Nothing tests `ERR try_again` in reply to `AUTH`, which only a public address can get.
+Nothing tests `ERR try_again` in reply to `AUTH`, which only a public address can get, or for a report that's canceled before it's written.
 
 ## What's checked as it runs
 
@@ -114,3 +145,5 @@ Nothing tests `ERR try_again` in reply to `AUTH`, which only a public address ca
 ## Size and speed
 
 All the data is kept in memory. A million measurements at 5,000 sites took about 300 MB, and loaded in under a second. Filing slows as one site's register grows, and 200 tablets took 32 seconds to file 100,000 measurements at a single site. A new rating is compared with all of its site's others, and 500 corrections of the longest one took under 4 seconds. Give the server four times the memory that its data takes. With much less, it may be unable to save a snapshot, which an upgrade needs, and near the limit it answers filings and ratings with `ERR try_again`.
+
+Reports are worked out one at a time, while filing goes on. One of 100,000 entries took 0.15 seconds, or 1 second against a curve of 6,700 points. Allow another 400 bytes of memory for each entry at the largest site, and 100 for each line of a report that's still being sent. If there's too little memory for a report, its connection is reset.
