@@ -1,12 +1,15 @@
 # Notes
 
+## Open question
+**Should `SITES` list a site whose code holds someone's token?** It was asked to list every site, but a token that's sent as a site's code is saved, and listing it would break rule 9. So for now that site is left out, and isn't counted. That has two costs. The office doesn't see what was filed there until the token is replaced. And office staff can test a guess at a token, in any case and with no throttle, by filing at it and seeing whether it's listed, which matters if a token is short.
+
 ## Rules that must always hold
 1. Each site's numbers start at one, with no gap and no repeat, however many tablets file at once.
 2. A number that I was given stays with my measurement, even after a crash or a restart, and its entry never changes.
 3. My measurement is graded against the rating with the latest start that isn't after its time, and against none if there's none.
 4. A grade depends only on the absolute percentage difference, and a larger difference never earns a better grade.
 5. If I lose a reply and send my measurement again, it isn't entered twice.
-6. Only the office can add a rating, exclude or include an entry, or read a listing or a report, and my receipt doesn't tell me what anyone else measured.
+6. Only the office can add a rating, exclude or include an entry, or read a listing, a report or the list of sites, and my receipt doesn't tell me what anyone else measured.
 7. A rating that was confirmed keeps its number and its points, even after a crash or a restart.
 8. A listing holds only its site's own entries or ratings, and each percentage has the sign and size of the real difference.
 9. A token never appears in a reply, the log or the saved data. The one exception is for the saved data: a token that a client sends as a site's code is saved, in upper case.
@@ -16,6 +19,8 @@
 13. A report from `FIT` or `TRY` changes nothing, and shows the site at one instant, however long it is. Its first line agrees with the others, whatever is filed, rated or excluded while it's being sent.
 14. At any instant, an entry is in exactly one rating's `FIT`, or in none if no rating had started by its time.
 15. A confirmed `EXCLUDE` or `INCLUDE` lasts through a crash or a restart.
+16. `SITES` changes nothing, and has as many lines as its first line says.
+17. The counts in `SITES` are those that `REGISTER` and `RATINGS` would have given at one instant, whatever is filed or rated while it's being sent.
 
 ## Other rules
 - A filing is a repeat if its site, time, stage, discharge and sender's name all match an entry. It gets that entry's number and grade.
@@ -30,7 +35,8 @@
 - A number with too many decimals is rejected, and never rounded. Extra zeros at its end don't count.
 - A time is kept to the microsecond, and anything finer is dropped.
 - A site begins with its first rating or measurement, so a mistyped code begins a new site. One that nobody has used has an empty register and no ratings.
-- A site's code isn't checked against the tokens, since the answer would let a caller test guesses.
+- A request is never refused because its site's code is a token, since the answer would let a caller test guesses.
+- `SITES` leaves out a site if any part of its code is a token in `TOKENS`, ignoring case. Once that token has been replaced, the site is listed.
 - There's no archive import, and no limit on what one person files.
 - A log that has lost its end still starts, since the server has to come back by itself after a power cut. The server logs that, and gives any lost numbers out again.
 - A listing shows the site as it was when the listing began. If it can't be finished, the connection is reset.
