@@ -5,14 +5,20 @@ import settings
 import server/auth_throttle { Outcome }
 import server/config
 import ./requests
+import ./token_codes { TokenCodes }
 
 pub type Caller { pub readonly name: Text, pub readonly is_office: Bool }
 
-pub type Staff { tokens: config.Tokens, office_names: List<Text> }
+pub type Staff {
+  tokens: config.Tokens,
+  office_names: List<Text>,
+  pub readonly token_codes: TokenCodes,
+}
 
 pub fn Staff.from_env() -> Staff {
   // This comes first, since the library refuses some of these tokens without saying whose they are.
-  if settings.secret("TOKENS") is some(setting) { check_tokens(setting.expose().exact_bytes()) }
+  setting = settings.secret("TOKENS").map(secret => secret.expose().exact_bytes()) else []
+  token_codes = check_tokens(setting)
   tokens = config.tokens_from_env("TOKENS")
 
   // A name is one column of a register.
@@ -23,24 +29,32 @@ pub fn Staff.from_env() -> Staff {
     fail config.invalid("OFFICE", "it has to list names from TOKENS")
   }
 
-  Staff { tokens, office_names }
+  Staff { tokens, office_names, token_codes }
 }
 
 // Fails if AUTH can't carry one of the tokens in TOKENS. The library only keeps their hashes, so
 // this reads both of its forms too. What's in neither form is left for the library to refuse,
-// because what looks like a name there may be a token.
-fn check_tokens(setting: [u8]) {
+// because what looks like a name there may be a token. Returns the site codes that they spell.
+fn check_tokens(setting: [u8]) -> TokenCodes {
+  var codes = TokenCodes()
   if setting.trim_start().starts_with("\{") {
-    owners = json.decode<Map<Text, Text>>(setting) catch json.Error(_) { return }
-    for token, name in owners { check_token(name, token) }
+    owners = json.decode<Map<Text, Text>>(setting) catch json.Error(_) { return codes }
+    for token, name in owners {
+      check_token(name, token)
+      codes.add(token)
+    }
   } else {
     for pair in setting.split(',') {
       (before, some(token)) = pair.cut(':') else continue
       if before.utf8() is some(name) and is_word(name) and not name.has('"') {
         check_token(name, token)
       }
+
+      codes.add(token)
     }
   }
+
+  codes
 }
 
 fn check_token(name: Str, token: [u8]) {

@@ -165,3 +165,9 @@ test "JSON that a shell has mangled is refused without showing a token" {
 }
 
 expect check_tokens(concat(["ann:", [0xff]])) fails
+
+test "every token is known as a site's code, in either form of TOKENS" {
+  codes = check_tokens(each(as_pairs("Ann.Token"), as_json("Ann.Token")))
+  expect codes.is_any_in("ANN.TOKEN") and codes.is_any_in("OFFICE-0123456789ABCDEF")
+  expect not codes.is_any_in("ANN") and not codes.is_any_in("OFFICE")
+}
