@@ -22,6 +22,24 @@ test "no reply, log line or file holds a token, even one that was sent in the wr
   })
 }
 
+test "SITES leaves out a site whose code holds a token, until that token is replaced" {
+  with_server(() => {
+    since = checkpoint()
+    token = token_of(each("ann", "bo"))
+    code = each(token, token.upper_ascii(), "z.{token}.z")
+    expect send("ann", "FILE {code} 2026-05-01T10:00:00Z 1 10") == "OK 1 unrated - - -"
+    expect send("ann", "FILE A-0123456789abcdef 2026-05-01T10:00:00Z 1 10") == "OK 1 unrated - - -"
+    expect send("office", "RATE {token_of("office")} 2026-01-01 0:0 1:10") == "OK 1"
+    expect send("office", "SITES") == "OK 1\nA-0123456789ABCDEF 1 0"
+    expect send("office", "REGISTER {code}").starts_with("OK 1\n1 ann ")
+    expect not since.was_logged(token) and not since.was_logged(token.upper_ascii())
+
+    start(["TOKENS=office:{token_of("office")}"])
+    expect send("desk", "AUTH {token_of("office")}") == "OK office"
+    expect send("desk", "SITES") == "OK 2\nA-0123456789ABCDEF 1 0\n{code.upper_ascii()} 1 0"
+  })
+}
+
 test "a guess that's close to a token is refused like any other" {
   with_server(() => {
     token = token_of("office")
@@ -170,4 +188,28 @@ test "every token is known as a site's code, in either form of TOKENS" {
   codes = check_tokens(each(as_pairs("Ann.Token"), as_json("Ann.Token")))
   expect codes.is_any_in("ANN.TOKEN") and codes.is_any_in("OFFICE-0123456789ABCDEF")
   expect not codes.is_any_in("ANN") and not codes.is_any_in("OFFICE")
+}
+
+// The server and the library each read TOKENS, so they have to agree on where a token is.
+test "however TOKENS is laid out, it's refused or SITES doesn't show its tokens" {
+  with_server(() => {
+    (token, office) = ("Ann.0123456789abcdef", token_of("office"))
+    (tokens, is_accepted) = each(
+      ("{as_pairs(token)},ann:another-token-for-ann", true),
+      ("\n {as_json(token)}\n", true),
+      (as_json(token).replace("A", `\u0041`), true),
+      ("office:{office}, ann:{token} ", false),
+      ("office:{office},ann : {token}", false),
+      (as_pairs("\"{token}\""), false),
+      ("\u{feff}{as_json(token)}", false),
+      ("{as_json(token)}x", false),
+    )
+    expect (refusal_of(tokens) is none) == is_accepted
+    if is_accepted {
+      expect send("tablet", "AUTH {token}") == "OK ann"
+      expect send("tablet", "FILE {token} 2026-05-01T10:00:00Z 1 10") == "OK 1 unrated - - -"
+      expect send("desk", "AUTH {office}") == "OK office"
+      expect send("desk", "SITES") == "OK 0"
+    }
+  })
 }

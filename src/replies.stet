@@ -5,6 +5,7 @@ import ./ratings { Assessment, Rating }
 import ./site { Entry, Exclusion, Measurement }
 import ./state { Item, Receipt }
 import ./summary { Summary }
+import ./tallies { Tally }
 
 pub fn receipt_line(receipt: Receipt) -> Text {
   claim if receipt is :filed(entry) {
@@ -34,6 +35,12 @@ pub fn report_text(report: Report) -> Text {
   Summary { counted, bias, scatter, run } = report.summary
   var text = "OK {report.rows.size} {counted} {percent_word(bias)} {percent_word(scatter)} {run}\n"
   for row in report.rows { text.add(row_line(row)) }
+  text
+}
+
+pub fn sites_text(tallies: [Tally]) -> Text {
+  var text = "OK {tallies.size}\n"
+  for tally in tallies { text.add("{tally.code} {tally.entries} {tally.ratings}\n") }
   text
 }
 

@@ -6,7 +6,7 @@ import ./site { Exclusion, Measurement, Reason }
 import ./state { Command, PageQuery, ReportQuery }
 import ./units { CubicMetresPerSecond, Discharge, Metres, SiteCode, Stage }
 
-pub type Request = command(Command) | list(PageQuery) | report(ReportQuery)
+pub type Request = command(Command) | list(PageQuery) | report(ReportQuery) | sites
 
 // Why a request was rejected. The client gets "ERR" and the case's name.
 pub type Rejection =
@@ -58,8 +58,11 @@ pub fn parse(sender: Str, line: [u8]) -> Request {
     ["EXCLUDE", code, number, reason] =>
       :command(:exclude(parse_site(code), parse_number(number), parse_exclusion(sender, reason)))
     ["INCLUDE", code, number] => :command(:include(parse_site(code), parse_number(number)))
-    ["FILE" | "RATE" | "REGISTER" | "RATINGS" | "FIT" | "TRY" | "EXCLUDE" | "INCLUDE", ..] =>
-      fail Rejection.wrong_argument_count
+    ["SITES"] => :sites
+    [
+      "FILE" | "RATE" | "REGISTER" | "RATINGS" | "FIT" | "TRY" | "EXCLUDE" | "INCLUDE" | "SITES",
+      ..,
+    ] => fail Rejection.wrong_argument_count
     else => fail Rejection.unknown_command
   }
 }

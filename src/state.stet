@@ -7,6 +7,7 @@ import server/state_machine
 import ./fit { Sample, Subject }
 import ./ratings { Rating }
 import ./site { Entry, Exclusion, Measurement, Refusal, Site }
+import ./tallies { Tally }
 import ./units { SiteCode }
 
 pub shared port Engine = state_machine.Machine<State, Command, Query, Receipt, Refusal, Finding>
@@ -71,8 +72,8 @@ spec fn Command.site_code(self) -> SiteCode {
 pub type Receipt = filed(Entry) | rated(number: Int) | excluded(Exclusion) | included
 
 // Each kind of query gets the finding of the same name.
-pub type Query = page(PageQuery) | sample(ReportQuery)
-pub type Finding = page(Page) | sample(Sample?)
+pub type Query = page(PageQuery) | sample(ReportQuery) | tallies
+pub type Finding = page(Page) | sample(Sample?) | tallies(List<Tally>)
 
 // Asks for all that a report needs. Any command can change a report, so it can't be read in pages.
 pub data ReportQuery { code: SiteCode, subject: Subject }
@@ -189,12 +190,22 @@ pub fn State.look_up(self, query: Query) -> Finding {
   claim match query {
     :page(asked) => result == :page(@page(asked))
     :sample(asked) => result == :sample(@sample(asked))
+    :tallies => result == :tallies(@tallies())
   }
 
   match query {
     :page(asked) => :page(@page(asked))
     :sample(asked) => :sample(@sample(asked))
+    :tallies => :tallies(@tallies())
   }
+}
+
+// Any filing or rating can change these, so they can't be read in pages.
+fn State.tallies(self) -> List<Tally> {
+  @sites.filter_map((code, site) => {
+    if site.register.is_empty() and site.ratings.is_empty() { return none }
+    Tally { code, entries: site.register.size, ratings: site.ratings.size }
+  })
 }
 
 // Returns none if the site has no such rating.

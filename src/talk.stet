@@ -11,6 +11,8 @@ import ./replies
 import ./requests { Rejection }
 import ./site { Refusal }
 import ./state { Command, Engine, Finding, Page, PageQuery, Query, Receipt, ReportQuery, State }
+import ./tallies
+import ./token_codes { TokenCodes }
 
 const max_line_size = 64 << 10  // A rating of a few thousand points fits.
 
@@ -26,7 +28,7 @@ pub fn handle_connection(edit connection: listener.Connection, staff: Staff) {
   loop {
     connection.mark_idle()  // A shutdown doesn't wait for a connection that is between requests.
     line = connection.read_line(max_line_size)
-    respond(edit connection, caller, line) catch e {
+    respond(edit connection, caller, staff.token_codes, line) catch e {
       match e {
         Rejection(reason) => {
           connection.send("ERR {reason.name}\n")
@@ -66,7 +68,12 @@ fn sign_in(edit connection: listener.Connection, staff: Staff) -> Caller? {
   none
 }
 
-fn respond(edit connection: listener.Connection, caller: Caller, line: [u8]) {
+fn respond(
+  edit connection: listener.Connection,
+  caller: Caller,
+  token_codes: TokenCodes,
+  line: [u8],
+) {
   // **Access.** Outside the office, a caller can only file, and can't read.
   claim before execute(command) { caller.is_office or command is :file(_, _) }
   claim if not caller.is_office { state_machine.look_up never called }
@@ -100,7 +107,7 @@ fn respond(edit connection: listener.Connection, caller: Caller, line: [u8]) {
   claim requests.parse(_, line) called
   claim after requests.parse(_, _) returned asked {
     if caller.is_office or asked is :command(:file(_, _)) {
-      execute called or send_listing called or send_report called
+      execute called or send_listing called or send_report called or send_sites called
     }
   }
 
@@ -125,6 +132,7 @@ fn respond(edit connection: listener.Connection, caller: Caller, line: [u8]) {
     }
     :list(query) => send_listing(edit connection, query)
     :report(query) => send_report(edit connection, query)
+    :sites => send_sites(edit connection, token_codes)
   }
 }
 
@@ -237,6 +245,24 @@ fn write_report(query: ReportQuery) -> Frozen<Text>? {
 
   sample = read_sample(query) else fail Refusal.not_found
   cores.compute(() => Frozen.of(replies.report_text(fit.report(sample))))
+}
+
+// The list takes its turn with the reports, since the engine has to copy something from every site.
+fn send_sites(edit connection: listener.Connection, token_codes: TokenCodes) {
+  some(some(text)) = slots.run_when_free(
+    "reports",
+    () => 1,
+    forever,
+    () => write_sites(token_codes),
+  ) else fail error.new(503, "the list of sites was canceled")
+  connection.send(text.value)
+}
+
+// Like a report, the list comes from one read, and is worked out on another thread. Returns none if
+// that's canceled.
+fn write_sites(token_codes: TokenCodes) -> Frozen<Text>? {
+  :tallies(found) = state_machine.look_up(Engine, :tallies) else panic("that asked for tallies")
+  cores.compute(() => Frozen.of(replies.sites_text(tallies.listed(found, token_codes))))
 }
 
 // The listener calls this whenever a connection ends, unless handle_connection returned normally.
