@@ -28,6 +28,7 @@ type Step =
   | try_draft(FlatRating)
   | exclude(River, Number, sender: Text)
   | include(River, Number)
+  | list_sites
 
 fn FlatRating.words(self) -> Text {
   "{@river.name} 2026-05-0{@day} 0:{@flow.discharge} 2:{@flow.discharge}"
@@ -46,6 +47,7 @@ fn request_for(step: Step) -> Text {
     :try_draft(draft) => "TRY {draft.words()}"
     :exclude(river, number, _) => "EXCLUDE {river.name} {number} ice"
     :include(river, number) => "INCLUDE {river.name} {number}"
+    :list_sites => "SITES"
   }
 }
 
@@ -171,6 +173,16 @@ fn Model.reply_to(edit self, step: Step) -> Text {
       @excluded_by.retain(each => each.0 != (river, number))
       "OK"
     }
+    :list_sites => {
+      var lines = List<Text>()
+      for (river, code) in [(River.avon, "AVON"), (River.tay, "TAY")] {
+        entries = @filed.count(each => each.0.river == river)
+        ratings = @ratings.count(each => each.river == river)
+        if entries + ratings > 0 { lines.push("\n{code} {entries} {ratings}") }
+      }
+
+      "OK {lines.size}{lines.join("")}"
+    }
   }
 }
 
@@ -268,5 +280,18 @@ test "any reports, ratings, exclusions and filings at once get replies that some
     ("ann", filings_by("ann", by_ann.map(((day, flow)) => (River.avon, day, flow)))),
     ("olga", office_steps("olga", by_olga)),
     ("omar", office_steps("omar", by_omar)),
+  ]))
+}
+
+test "any lists of the sites, ratings and filings at once get replies that some order explains" (
+  by_ann: [(River, Day, Flow); 4],
+  by_bo: [(River, Day, Flow); 4],
+  ratings: [(FlatRating, Over?); 3],
+) {
+  with_office(() => expect_some_order_explains([
+    ("ann", filings_by("ann", by_ann)),
+    ("bo", filings_by("bo", by_bo)),
+    ("olga", ratings.flat_map(((rating, over)) => [Step.rate(rating, over), :list_sites])),
+    ("omar", [:list_sites, :pull(:avon), :list_sites, :pull(:tay), :list_sites]),
   ]))
 }

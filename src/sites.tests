@@ -1,5 +1,5 @@
 // The office lists the sites. Codes that hold a token are in access.tests.
-import server/scenarios
+import server/scenarios { set_disk_fault, wait, write_bytes }
 import ./clients { restart_office, send, with_office }
 
 with scenarios
@@ -107,5 +107,51 @@ test "a long list is in order from end to end" {
   with_nine_sites(() => {
     lines = file_at_3000_sites("S")
     expect ask("SITES") == "OK 3009\n{nine_sites}\n{lines}"
+  })
+}
+
+test "a long list shows the sites as it began, whatever is filed or rated while it's being sent" {
+  with_office(() => {
+    prefix = "S".repeat(60)
+    lines = file_at_3000_sites(prefix)
+
+    // A slow filing holds the list back until Olga has stopped reading. The server then waits to
+    // send, with most of the lines still to go.
+    set_disk_fault(:slow(1s))
+    expect write_bytes("olga", "{by_ann}\nSITES\n", 10ms).bytes().is_empty()
+    wait(5s)
+    set_disk_fault(:ok)
+
+    for code in ["A", "{prefix}3000", "TAY"] {
+      expect send("bo", "FILE {code} 2026-05-01T10:00:00Z 1 1").starts_with("OK ")
+      expect send("omar", "RATE {code} 2026-01-01 0:0 1:10") == "OK 1"
+    }
+
+    expect write_bytes("olga", "", 10s).bytes()
+      == "OK 1 unrated - - -\nOK 3001\nAVON 1 0\n{lines}\n"
+    after = ask("SITES")
+    expect after.starts_with("OK 3003\nA 1 1\n") and after.ends_with("3000 2 1\nTAY 1 1")
+  })
+}
+
+test "a site isn't listed for a filing that couldn't be saved" {
+  with_avon(() => {
+    set_disk_fault(:full)
+    expect send("ann", "FILE TAY 2026-05-01T10:00:00Z 1 1") == "ERR try_again"
+    expect ask("SITES") == after_correction
+  })
+}
+
+test "SITES gets an error while a filing may or may not be saved, and the connection stays open" {
+  with_avon(() => {
+    filing = "FILE TAY 2026-05-01T10:00:00Z 1 1"
+    set_disk_fault(:error)
+    expect send("ann", filing) == "ERR try_again"
+    expect ask("SITES") == "ERR try_again"
+
+    set_disk_fault(:ok)
+    wait(1m)
+    expect send("ann", filing) == "OK 1 unrated - - -"
+    expect ask("SITES") == "OK 3\nAV0N 1 0\nAVON 2 2\nTAY 1 0"
   })
 }

@@ -72,3 +72,12 @@ test "an old folder has no exclusions, and its entries can be reported on and ex
       """
   })
 }
+
+test "an old folder's sites are listed like any others" {
+  with_old_folder(() => {
+    expect send("ann", "AUTH {token_of("ann")}") == "OK ann"
+    expect send("ann", "SITES") == "OK 1\nTEME 2 3"
+    expect send("ann", "FILE TAY 2026-06-01T10:00:00Z 0.5 5") == "OK 1 unrated - - -"
+    expect send("ann", "SITES") == "OK 2\nTAY 1 0\nTEME 2 3"
+  })
+}
