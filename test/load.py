@@ -1,5 +1,6 @@
 #!/usr/bin/env python3
-"""Runs the built server on real sockets, with many tablets, a kill, the longest rating and reports.
+"""Runs the built server on real sockets, with many tablets and sites, a kill, the longest rating
+and reports.
 
 The test runner sets PROGRAM and PORT. An argument sets how many measurements each tablet files.
 """
@@ -114,6 +115,22 @@ def check_reports_at_once(receipts):
         list(pool.map(lambda each: check_report(*each, receipts), requests))
 
 
+def file_at_new_sites(name):
+    """Returns their codes, which are of the longest size. One more site is the tablet's token."""
+    client = Client(name)
+    codes = [f"{index}.{name}".upper().ljust(64, "_") for index in range(FILINGS_EACH)]
+    for code in codes + [token_of(name)]:
+        assert client.ask(f"FILE {code} 2026-05-01T10:00:00Z 1 1")[:2] == ["OK", "1"]
+    return codes
+
+
+def check_sites_at_once(entries_at_avon):
+    with ThreadPoolExecutor(len(TABLETS)) as pool:
+        lines = [[code, "1", "0"] for each in pool.map(file_at_new_sites, TABLETS) for code in each]
+        lines = sorted(lines + [["AVON", str(entries_at_avon), "1"], ["TAY", "0", "3"]])
+        assert all(pool.map(lambda _: Client("office").listing("SITES") == lines, range(10)))
+
+
 server = start_server(PORT)
 try:
     assert server.stdout.readline(), "the server didn't start"
@@ -142,6 +159,7 @@ try:
     check_reports_at_once(receipts)
     reply = Client("office").ask("FILE AVON 2026-05-02T10:00:00Z 100 100")
     assert reply[:3] == ["OK", str(len(receipts) + 1), "excellent"], reply
+    check_sites_at_once(len(receipts) + 1)
 
     server.terminate()
     assert server.wait(timeout=60) == 0
