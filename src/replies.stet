@@ -39,6 +39,10 @@ pub fn report_text(report: Report) -> Text {
 }
 
 pub fn sites_text(tallies: [Tally]) -> Text {
+  // It has as many lines as its first says, apart from that one.
+  claim result.bytes.starts_with("OK {tallies.size}\n")
+  claim result.bytes.count(c => c == '\n') == tallies.size + 1
+
   var text = "OK {tallies.size}\n"
   for tally in tallies { text.add("{tally.code} {tally.entries} {tally.ratings}\n") }
   text

@@ -202,6 +202,21 @@ pub fn State.look_up(self, query: Query) -> Finding {
 
 // Any filing or rating can change these, so they can't be read in pages.
 fn State.tallies(self) -> List<Tally> {
+  // **Sites.** Each that has an entry or a rating is tallied once, and no other is. Its counts are
+  // the sizes of its listings.
+  claim every code: SiteCode {
+    result.any(tally => tally.code == code)
+      == (@register_at(code).size + @ratings_at(code).size > 0)
+  }
+
+  claim every later in 0..result.size {
+    every earlier in 0..later { result[earlier].code != result[later].code }
+  }
+
+  claim every tally in result {
+    tally.entries == @register_at(tally.code).size and tally.ratings == @ratings_at(tally.code).size
+  }
+
   @sites.filter_map((code, site) => {
     if site.register.is_empty() and site.ratings.is_empty() { return none }
     Tally { code, entries: site.register.size, ratings: site.ratings.size }

@@ -101,6 +101,8 @@ fn respond(
     last requests.parse(_, line) returned :report(asked) and identical(asked, query)
   }
 
+  claim before send_sites(_, _) { last requests.parse(_, line) returned :sites }
+
   claim if fails Rejection(_) { execute never called }
 
   // **Service.** A request that parses, from a caller who may make it, is passed on.
@@ -111,8 +113,9 @@ fn respond(
     }
   }
 
-  // **Reports** change nothing.
+  // **Reports** change nothing, and nor does the list of sites.
   claim if requests.parse(_, _) returned :report(_) { execute never called }
+  claim if requests.parse(_, _) returned :sites { execute never called }
 
   // **Receipts.** A command is only answered with the receipt that the engine gave for it.
   claim before listener.Connection.send(_, reply) {
@@ -249,6 +252,12 @@ fn write_report(query: ReportQuery) -> Frozen<Text>? {
 
 // The list takes its turn with the reports, since the engine has to copy something from every site.
 fn send_sites(edit connection: listener.Connection, token_codes: TokenCodes) {
+  claim before listener.Connection.send(_, _) { state_machine.look_up called }
+  claim before write_sites(given) { identical(given, token_codes) }
+  claim before listener.Connection.send(_, reply) {
+    last write_sites returned some(text) and reply == text.value.bytes
+  }
+
   some(some(text)) = slots.run_when_free(
     "reports",
     () => 1,
@@ -261,6 +270,19 @@ fn send_sites(edit connection: listener.Connection, token_codes: TokenCodes) {
 // Like a report, the list comes from one read, and is worked out on another thread. Returns none if
 // that's canceled.
 fn write_sites(token_codes: TokenCodes) -> Frozen<Text>? {
+  claim state_machine.look_up.calls.size == 1
+  claim before tallies.listed(given, hidden) {
+    last state_machine.look_up<State, Command, Query, Receipt, Refusal, Finding>(
+      _, _,
+    ) returned :tallies(found)
+      and given == found
+      and identical(hidden, token_codes)
+  }
+
+  claim before replies.sites_text(given) {
+    every tally in given { not token_codes.is_any_in(tally.code) }
+  }
+
   :tallies(found) = state_machine.look_up(Engine, :tallies) else panic("that asked for tallies")
   cores.compute(() => Frozen.of(replies.sites_text(tallies.listed(found, token_codes))))
 }
