@@ -271,12 +271,10 @@ fn send_sites(edit connection: listener.Connection, token_codes: TokenCodes) {
 // that's canceled.
 fn write_sites(token_codes: TokenCodes) -> Frozen<Text>? {
   claim state_machine.look_up.calls.size == 1
-  claim before tallies.listed(given, hidden) {
+  claim before replies.sites_text(given) {
     last state_machine.look_up<State, Command, Query, Receipt, Refusal, Finding>(
       _, _,
-    ) returned :tallies(found)
-      and given == found
-      and identical(hidden, token_codes)
+    ) returned :tallies(found) and given == tallies.listed(found, token_codes)
   }
 
   claim before replies.sites_text(given) {
