@@ -1,6 +1,6 @@
 # Gauging register server
 
-A TCP server where field tablets file discharge measurements. It gives each one its site's next number, and grades it against the rating that was in force when it was taken. Office staff add ratings, pull a site's register, and see how its measurements fit a rating or a draft. NOTES.md has the choices that SPEC.md left open.
+A TCP server where field tablets file discharge measurements. It gives each one its site's next number, and grades it against the rating that was in force when it was taken. Office staff add ratings, list the sites, pull a site's register, and see how its measurements fit a rating or a draft. NOTES.md has the choices that SPEC.md left open.
 
 ## Running it
 
@@ -40,6 +40,9 @@ A request is one line of words, and the reply begins with `OK` or `ERR`. Here `>
     > FIT AVON 1
     OK 1 1 3.50% 3.50% 1
     1 olga 2026-05-01T09:00:00.000Z 1.250 20.7000 good 1 20.0000 3.50% - -
+    > SITES
+    OK 1
+    AVON 2 1
 
 | Request | Who | Reply |
 |-|-|-|
@@ -52,6 +55,7 @@ A request is one line of words, and the reply begins with `OK` or `ERR`. Here `>
 | `TRY site start stage:discharge …` | office | as for `FIT` |
 | `EXCLUDE site number reason` | office | `OK reason name` |
 | `INCLUDE site number` | office | `OK` |
+| `SITES` | office | `OK n`, and n lines of `site entries ratings` |
 
 - A site is up to 64 letters, digits, `-`, `_` and `.`, and case doesn't matter.
 - A time is in RFC 3339, with its offset. A start is such a time, or a date, which begins at midnight UTC.
@@ -77,6 +81,8 @@ So a `RATE` that has added a rating can't undo a correction by being sent again.
 - `run` is how many counted entries in a row, going back from the last, are on one side of the curve: `3` if above, and `-3` if below. One at 0.00% stops the run.
 
 `EXCLUDE` stops an entry from counting, under any rating or draft, until `INCLUDE` undoes that. The reason is `slip`, `ice`, `weed`, `instrument` or `other`. An entry that's already excluded keeps its reason and name, and the reply gives those. `INCLUDE` gets `OK` even if the entry wasn't excluded. Neither changes a receipt, `REGISTER` or `RATINGS`. **Either takes effect again if it's resent after the other.** So if someone may have changed the entry since a reply was lost, look at a report before you resend.
+
+`SITES` lists each site that has an entry or a rating, so a mistyped code shows up there. The counts include excluded entries and replaced ratings, and are all from one instant. The codes are in upper case and in ASCII order, which is `-`, `.`, the digits, the letters and `_`, and a code comes before a longer one that begins with it. **A site is left out if any part of its code is a token in `TOKENS`, ignoring case,** since no reply may show a token. With a short token, that can hide an ordinary site.
 
 A client may send several requests at once. With more than a few thousand, it has to read the replies as it sends.
 
@@ -111,11 +117,18 @@ These proofs are about the data in memory. They assume that memory doesn't run o
 - The entries are in order of time and then of number, and each is assessed against the report's rating by the rules for a filing.
 - `counted`, `bias`, `scatter` and `run` follow the rules above, from those same entries in that order. Writing a report out as text is only tested.
 
+**The list of sites** (src/state.stet, src/tallies.stet and src/token_codes.stet), from the data in memory:
+
+- It has each site that has an entry or a rating, once, in order of code, unless the code holds a token. It has no others.
+- A site's counts are how many entries and ratings it has.
+- No listed code holds a token that the server collected as it started. Collecting them from `TOKENS`, and passing them to each connection's requests, are only tested.
+- Its text begins with the number of sites listed, and has that many more lines. The words on those lines are only tested.
+
 **Connections** (src/talk.stet and src/access.stet):
 
-- A caller has the name that the library's token check gave, and is office staff exactly if the list of office names has it. Nobody else can add a rating, exclude or include an entry, or read a listing or a report.
+- A caller has the name that the library's token check gave, and is office staff exactly if the list of office names has it. Nobody else can add a rating, exclude or include an entry, or read a listing, a report or the list of sites.
 - A request that parses, from a caller who may make it, is passed on as it was parsed, and a filing or an exclusion is in the caller's own name. A request that's rejected runs nothing.
-- A `FIT` or `TRY` runs no command, and its report is worked out from a single read of the site.
+- A `FIT` or `TRY` runs no command, and its report is worked out from a single read of the site. Nor does `SITES` run one, and its list is from a single read of all the sites.
 - The receipt that's written for a command is the one that the engine gave for it. That every request gets a reply, and that a failure or a refusal gets `ERR`, are only tested.
 - Each page of a listing is asked for from where the one before it ended. If one can't be read after the count was sent, the listing sends nothing more and asks for a reset.
 
@@ -126,16 +139,16 @@ These proofs stop at the parser, and at the calls to Stet's engine, listener and
 - That simultaneous requests get replies that some sequential order explains.
 - That through restarts, crashes, power failures and a full or failing disk, numbers stay gapless and are never reused, a confirmed rating is kept and used, one that's sent again adds nothing, and no grade changes.
 - That a confirmed `EXCLUDE` or `INCLUDE` lasts through those same failures.
-- That a report is written out whole and right, even if the site changes while it's being sent.
-- That a data folder from before `OVER`, left at a clean stop, opens as it was.
+- That a report or the list of sites is written out whole and right, even if a site changes while it's being sent.
+- That a data folder from before `OVER`, left at a clean stop, opens as it was, and has its sites listed.
 - That a mistyped folder is refused under `DATA_THERE=1`, and that a new build refuses a crash's log.
 - That if the server starts, everyone in `TOKENS` can sign in.
 - Reading `TOKENS` and `OFFICE`, parsing requests, including that two spellings of a rating are identical, and the text of errors, of a rating's receipt and line, and of the replies to `EXCLUDE` and `INCLUDE`.
 - That a listing's pages are written out whole, with as many lines as its count says, and that one that can't be finished ends its connection. The test can't tell a reset from a normal close.
 - The limits on a line's size, on silence and on a slow request, each from both sides.
-- That no token appears in a reply, the log or the saved data, unless a client sends one as a site's code.
+- That no token appears in a reply, the log or the saved data, except that one that a client sends as a site's code is saved.
 
-Nothing tests `ERR try_again` in reply to `AUTH`, which only a public address can get, or for a report that's canceled before it's written.
+Nothing tests `ERR try_again` in reply to `AUTH`, which only a public address can get, or for a report or a list of sites that's canceled before it's written.
 
 ## What's checked as it runs
 
@@ -147,3 +160,5 @@ Nothing tests `ERR try_again` in reply to `AUTH`, which only a public address ca
 All the data is kept in memory. A million measurements at 5,000 sites took about 300 MB, and loaded in under a second. Filing slows as one site's register grows, and 200 tablets took 32 seconds to file 100,000 measurements at a single site. A new rating is compared with all of its site's others, and 500 corrections of the longest one took under 4 seconds. Give the server four times the memory that its data takes. With much less, it may be unable to save a snapshot, which an upgrade needs, and near the limit it answers filings and ratings with `ERR try_again`.
 
 Reports are worked out one at a time, while filing goes on. One of 100,000 entries took 0.15 seconds, or 1 second against a curve of 6,700 points. Allow another 400 bytes of memory for each entry at the largest site, and 100 for each line of a report that's still being sent. If there's too little memory for a report, its connection is reset.
+
+`SITES` takes its turn with the reports. With codes of 64 characters, it took 0.2 seconds for 100,000 sites, and 1.6 for a million, where it held up a filing for at most 0.15 seconds. Allow another 450 bytes of memory for each site.
