@@ -90,49 +90,49 @@ Every other error changes nothing: `bad_site`, `bad_time`, `bad_stage`, `bad_dis
 
 ## What's proved
 
-**Commands and queries,** as the server's engine calls them (src/state.stet):
+These proofs are about the data in memory, and assume that memory doesn't run out. They don't cover saving and loading, parsing a request, or Stet's own engine, listener and token check.
+
+**Filings, ratings and exclusions** (src/state.stet). A command is a `FILE`, `RATE`, `EXCLUDE` or `INCLUDE`.
 
 - Each site's register is numbered from one, with no gap and no repeat. No command changes or removes an entry or a rating, or enters a measurement that's already there, with the same sender, time, stage and discharge.
 - A measurement that's new to a site takes the next number there, and is all that's entered. One that's already there gets the entry that it has, and changes nothing.
 - A `RATE` is answered or refused by the four rules above. A rating that's added takes its site's next number, and is all that's added. A refusal changes nothing, and no command touches another site.
 - A command that has added a rating never adds another, whatever the site has gained before it's sent again.
-- An `EXCLUDE` or `INCLUDE` is accepted exactly if the site has that entry, and does what's said above. No other command excludes or includes an entry, not even filing it again.
-- A page of a listing holds that site's own entries or ratings, in order and under their own numbers, and counts those that are left.
+- An `EXCLUDE` or `INCLUDE` is accepted exactly if the site has that entry, which is then excluded or included. One that's already excluded keeps its reason and name. No other command excludes or includes an entry, not even filing it again.
+- `REGISTER` and `RATINGS` are listings, which are read a page at a time. A page holds that site's own entries or ratings, in order and under their own numbers, and counts those that are left.
 - A receipt is the same whatever other hydrographers have measured. It does show how many entries the site has, and what its rating expects.
-
-These proofs are about the data in memory. They assume that memory doesn't run out, and they don't cover saving and loading.
 
 **Grades:**
 
 - A new measurement is graded against its site's rating with the latest start that isn't after its time, and against none if there's none. Only ratings that were added before it was filed count. Adding a rating makes no difference to measurements from before its start.
 - A table of points makes a curve exactly when it follows the rules above. Each stage within it has an expected discharge, which is on the line between two neighbouring points, to the nearest 0.0001.
-- The grade follows the limits above exactly, and a larger absolute difference never earns a better grade. The difference is from the rounded expected discharge, which matters at flows of a few litres a second.
+- The grade follows the limits above exactly, and a larger percentage difference, above or below the curve, never earns a better grade. The difference is from the rounded expected discharge, which matters at flows of a few litres a second.
 - The percentage is negative if less was measured than expected, and positive if more was. Its size is the exact one, rounded up to 0.01, and it always agrees with the grade. It's missing from a graded entry only if water flowed where none was expected.
-- The line for a filing's receipt or an entry has that entry's number first, and its percentage last. The columns between them, including the grade, are only tested.
+- A filing's receipt, and a line of `REGISTER`, have the entry's number first and its percentage last. The columns between them, including the grade, are only tested.
 
-**Reports** (src/fit.stet and src/summary.stet), from the data in memory:
+**Reports** (src/fit.stet and src/summary.stet):
 
-- A rating has a report exactly if the site has its number. That has each of the site's entries at whose time the rating is in force, once, with its exclusion, and has no others. So an entry is in exactly one rating's report, or in none if no rating had started.
+- Each of a site's ratings has a report, and no other number does. It lists just the entries at whose time that rating is in force, each once, with any exclusion. So an entry is in exactly one rating's report, or in none if no rating had started.
 - A draft takes the site's next number, and has the entries that it would have once it was added.
 - The entries are in order of time and then of number, and each is assessed against the report's rating by the rules for a filing.
-- `counted`, `bias`, `scatter` and `run` follow the rules above, from those same entries in that order. Writing a report out as text is only tested.
+- `counted`, `bias`, `scatter` and `run` follow the rules above, from those same entries in that order.
 
-**The list of sites** (src/state.stet, src/tallies.stet and src/token_codes.stet), from the data in memory:
+**The list of sites** (src/state.stet, src/tallies.stet and src/token_codes.stet):
 
 - It has each site that has an entry or a rating, once, in order of code, unless the code holds a token. It has no others.
+- No listed code holds a token. Both of these rules rely on the server knowing every token in `TOKENS`, and taking nothing else for one, which is only tested.
 - A site's counts are how many entries and ratings it has.
-- No listed code holds a token that the server collected as it started. Collecting them from `TOKENS`, and passing them to each connection's requests, are only tested.
-- Its text begins with the number of sites listed, and has that many more lines. The words on those lines are only tested.
+- The text that's made from the list begins with the number of sites listed, and has that many more lines.
+
+For both reports and the list of sites, the words on each line are only tested, and so is that the client gets the whole text.
 
 **Connections** (src/talk.stet and src/access.stet):
 
-- A caller has the name that the library's token check gave, and is office staff exactly if the list of office names has it. Nobody else can add a rating, exclude or include an entry, or read a listing, a report or the list of sites.
+- A caller has the name that the token check gave, and is office staff exactly if that's among the names read from `OFFICE`. Nobody else can add a rating, exclude or include an entry, or read a listing, a report or the list of sites.
 - A request that parses, from a caller who may make it, is passed on as it was parsed, and a filing or an exclusion is in the caller's own name. A request that's rejected runs nothing.
-- A `FIT` or `TRY` runs no command, and its report is worked out from a single read of the site. Nor does `SITES` run one, and its list is from a single read of all the sites.
+- `FIT`, `TRY` and `SITES` run no command, and each is worked out from the data as it was at one instant.
 - The receipt that's written for a command is the one that the engine gave for it. That every request gets a reply, and that a failure or a refusal gets `ERR`, are only tested.
 - Each page of a listing is asked for from where the one before it ended. If one can't be read after the count was sent, the listing sends nothing more and asks for a reset.
-
-These proofs stop at the parser, and at the calls to Stet's engine, listener and token check.
 
 ## What's only tested
 
