@@ -2,6 +2,7 @@
 import json
 import server/scenarios { checkpoint, count_writes_containing, send_sigterm, start, write_bytes }
 import ./clients { reconnect, send, token_of, with_server }
+import ./main
 
 with scenarios
 
@@ -123,6 +124,46 @@ test "the server doesn't start with a token that AUTH can't carry, and says whos
       and message.contains(" ann ")
       and message.contains(reason)
       and not message.contains(part)
+  })
+}
+
+const olga_token = "Hs4Tn8Wd2Kp6Yc1Vb9Mf3x"
+const ann_token = "q7Zk3vXw9LmB2nRt5YhC8g"
+
+// The server mustn't listen, or make its data folder. Returns what it logged.
+fn refusal_at_first_start(tokens: Str) -> Text {
+  var message = ""
+  scenarios.run(
+    main.main,
+    autostart: false,
+    settings: ["--listen", "127.0.0.1:8090", "--data", "data", "TOKENS={tokens}", "OFFICE=olga"],
+    () => {
+      since = checkpoint()
+      start([])
+      expect since.exit_codes() == [2] and since.output().is_empty()
+      expect count_writes_containing("") == 0
+      message = since.log_lines().join("\n")
+    },
+  )
+
+  message
+}
+
+test "a slip in TOKENS is refused with the pair's place and why, and no part of any pair" {
+  (rest, reason) = each(
+    (",{ann_token}:ann", "pair 2 has a token under 16 bytes"),
+    (",{ann_token}:Ann Lee", "pair 2 has white space in its token"),
+    (";ann:{ann_token}", "pair 1 has a colon in its token"),
+    (",ann:{ann_token.first_bytes(15)}", "pair 2 has a token under 16 bytes"),
+  )
+  expect refusal_at_first_start("olga:{olga_token}{rest}") == "error: TOKENS: {reason}"
+}
+
+test "a token of 16 bytes signs in, and so does one that's padded as base64 is" {
+  with_server(() => {
+    token = each(ann_token.first_bytes(16), "{ann_token}==")
+    expect refusal_of(as_pairs(token)) is none
+    expect send("tablet", "AUTH {token}") == "OK ann"
   })
 }
 
