@@ -167,6 +167,67 @@ test "a token of 16 bytes signs in, and so does one that's padded as base64 is" 
   })
 }
 
+// A mistake in writing one pair, and a word from the reason that it's refused for.
+table Slip        | reason: Str {
+  reversed        | "under 16 bytes"
+  reversed_spaced | "white space"
+  cut_short       | "under 16 bytes"
+  two_colons      | "colon"
+  two_words       | "white space"
+  no_comma        | "colon"
+}
+
+type Place = Int where 1 <= it <= 4
+
+// Names and tokens are made of letters that no message has, so any part of one would be noticed.
+fn name_at(place: Int) -> Text { "Z".repeat(place) }
+fn token_at(place: Int) -> Text { "Q".repeat(15 + place) }
+
+// Returns what's written where the name belongs, and where the token does.
+fn slipped_pair(place: Int, slip: Slip?) -> (Text, Text) {
+  (name, token) = (name_at(place), token_at(place))
+  match slip else return (name, token) {
+    :reversed => (token, name)
+    :reversed_spaced => (token, "{name} {token}")
+    :cut_short => (name, token.first_bytes(16 - place))
+    :two_colons => (name, ":{token}")
+    :two_words => (name, "{token} {token}")
+    :no_comma => (name, "{token};{name}:{token}")
+  }
+}
+
+test "TOKENS lets everyone in, or is refused for its first bad pair and shows none of any" (
+  drawn: [(Place, Slip)?; 2],
+  is_json: Bool,
+) {
+  var slips = List<Slip?>.filled(4, none)
+  for (place, slip) in drawn.filter_map(each => each) { slips[place - 1] = slip }
+
+  var pairs = List.filled_by(4, at => slipped_pair(at + 1, slips[at]))
+  pairs.push(("office", token_of("office")))
+  tokens = if is_json {
+    members = pairs.map(((name, token)) => "{json.encode(token)}: {json.encode(name)}")
+    "\{{members.join(", ")}}"
+  } else {
+    pairs.map(((name, token)) => "{name}:{token}").join(",")
+  }
+
+  with_server(() => {
+    refusal = refusal_of(tokens)
+    if slips.find_where(slip => slip is not none) is some(at) and slips[at] is some(slip) {
+      expect refusal is some(message)
+        and message.contains("pair {at + 1} ")
+        and message.contains(slip.reason)
+        and not (message.has('Z') or message.has('Q') or message.contains("office"))
+    } else {
+      expect refusal is none
+      for place in 1..=4 {
+        expect send("tablet {place}", "AUTH {token_at(place)}") == "OK {name_at(place)}"
+      }
+    }
+  })
+}
+
 test "the longest token signs in, with either line ending" {
   with_server(() => {
     token = "q".repeat(1_019)
