@@ -1,11 +1,10 @@
 // Who is calling. Only this module can make a Caller, and only from a valid token.
-import json
 import net
 import settings
 import server/auth_throttle { Outcome }
 import server/config
-import ./requests
 import ./token_codes { TokenCodes }
+import ./token_pairs { BadPair }
 
 pub type Caller { pub readonly name: Text, pub readonly is_office: Bool }
 
@@ -16,7 +15,7 @@ pub type Staff {
 }
 
 pub fn Staff.from_env() -> Staff {
-  // This comes first, since the library refuses some of these tokens without saying whose they are.
+  // This comes first, since the library refuses some of these pairs without saying which.
   setting = settings.secret("TOKENS").map(secret => secret.expose().exact_bytes()) else []
   token_codes = check_tokens(setting)
   tokens = config.tokens_from_env("TOKENS")
@@ -32,35 +31,15 @@ pub fn Staff.from_env() -> Staff {
   Staff { tokens, office_names, token_codes }
 }
 
-// Fails if AUTH can't carry one of the tokens in TOKENS. The library only keeps their hashes, so
-// this reads both of its forms too. What's in neither form is left for the library to refuse,
-// because what looks like a name there may be a token. Returns the site codes that they spell.
+// Fails if a pair in TOKENS is at fault. Returns the site codes that the tokens spell.
 fn check_tokens(setting: [u8]) -> TokenCodes {
+  tokens = token_pairs.read_tokens(setting) catch BadPair(bad) {
+    fail config.invalid("TOKENS", "pair {bad.place} {bad.fault.reason()}")
+  }
+
   var codes = TokenCodes()
-  if setting.trim_start().starts_with("\{") {
-    owners = json.decode<Map<Text, Text>>(setting) catch json.Error(_) { return codes }
-    for token, name in owners {
-      check_token(name, token)
-      codes.add(token)
-    }
-  } else {
-    for pair in setting.split(',') {
-      (before, some(token)) = pair.cut(':') else continue
-      if before.utf8() is some(name) and is_word(name) and not name.has('"') {
-        check_token(name, token)
-      }
-
-      codes.add(token)
-    }
-  }
-
+  for token in tokens { codes.add(token) }
   codes
-}
-
-fn check_token(name: Str, token: [u8]) {
-  if requests.token_fault(token) is some(fault) {
-    fail config.invalid("TOKENS", "the token for {name} {fault}, so AUTH can't carry it")
-  }
 }
 
 fn is_word(name: Str) -> Bool {

@@ -114,14 +114,14 @@ fn as_json(token: Str) -> Text {
   json.object().put(token_of("office"), "office").put(token, "ann").finish()
 }
 
-test "the server doesn't start with a token that AUTH can't carry, and says whose it is and why" {
+test "the server doesn't start with a token that AUTH can't carry, and says where it is and why" {
   with_server(() => {
     (token, reason, part) = each(
       ("correct horse battery staple", "white space", "horse"),
       ("q".repeat(1_020), "over 1019 bytes", "qq"),
     )
     expect refusal_of(as_pairs(token)) is some(message)
-      and message.contains(" ann ")
+      and message.contains("pair 2 ")
       and message.contains(reason)
       and not message.contains(part)
   })
@@ -236,10 +236,11 @@ test "the longest token signs in, with either line ending" {
   })
 }
 
-table Piece      | text: Str  | ends_a_word: Bool {
+table Piece      | text: Str  | is_refused: Bool {
   letters        | "qq"       | false
   accented       | "é"        | false
-  punctuation    | `:\/{}'`   | false
+  punctuation    | `;\/{}'`   | false
+  colon          | ":"        | true
   no_break_space | "\u{a0}"   | false
   wide_space     | "\u{3000}" | false
   space          | " "        | true
@@ -249,28 +250,32 @@ table Piece      | text: Str  | ends_a_word: Bool {
   return_char    | "\r"       | true
 }
 
-type NearLimit = Int where 1_017 <= it <= 1_021
+type Offset = Int where -2 <= it <= 2
 
-test "a token signs in if it's one word that fits, and any other stops the server" (
+test "a token signs in if it's one word of 16 to 1,019 bytes with no colon, and no other starts" (
   pieces: [Piece?; 3],
-  padded_size: NearLimit?,
+  padding: (Bool, Offset)?,
   is_json: Bool,
 ) {
   used = pieces.filter_map(piece => piece)
   var token = used.map(piece => piece.text).join("")
-  if padded_size is some(size) { token.add("q".repeat(size - token.size)) }
+  if padding is some((is_long, offset)) {
+    limit = if is_long { 1_019 } else { 16 }
+    token.add("q".repeat(max(limit + offset - token.size, 0)))
+  }
 
   with_server(() => {
     refusal = refusal_of(if is_json { as_json(token) } else { as_pairs(token) })
-    if 1 <= token.size <= 1_019 and not used.any(piece => piece.ends_a_word) {
+    if 16 <= token.size <= 1_019 and not used.any(piece => piece.is_refused) {
       expect refusal is none and send("tablet", "AUTH {token}") == "OK ann"
     } else {
-      expect refusal is some(message) and message.contains(" ann ") and not message.contains("qq")
+      expect refusal is some(message) and message.contains("pair 2 ") and not message.contains("qq")
     }
   })
 }
 
-test "whatever a token holds, its owner can sign in if the server starts" (token: Text) {
+test "whatever a token holds, its owner can sign in if the server starts" (drawn: Text) {
+  token = drawn + "q".repeat(each(0, 16))
   with_server(() => {
     if refusal_of(as_json(token)) is none { expect send("tablet", "AUTH {token}") == "OK ann" }
   })
@@ -287,8 +292,8 @@ test "JSON that a shell has mangled is refused without showing a token" {
 expect check_tokens(concat(["ann:", [0xff]])) fails
 
 test "every token is known as a site's code, in either form of TOKENS" {
-  codes = check_tokens(each(as_pairs("Ann.Token"), as_json("Ann.Token")))
-  expect codes.is_any_in("ANN.TOKEN") and codes.is_any_in("OFFICE-0123456789ABCDEF")
+  codes = check_tokens(each(as_pairs("Ann.Has.This.Token"), as_json("Ann.Has.This.Token")))
+  expect codes.is_any_in("ANN.HAS.THIS.TOKEN") and codes.is_any_in("OFFICE-0123456789ABCDEF")
   expect not codes.is_any_in("ANN") and not codes.is_any_in("OFFICE")
 }
 

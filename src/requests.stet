@@ -22,22 +22,12 @@ pub type Rejection =
   | office_only
 
 pub const max_sign_in_size = 1 << 10
-const max_token_size = max_sign_in_size - "AUTH ".size
+pub const max_token_size = max_sign_in_size - "AUTH ".size
 
 // Returns the token of an AUTH line, which begins every connection.
 pub fn parse_sign_in(line: [u8]) -> Str? {
   ["AUTH", token] = (try line.utf8()).words().list() else return none
   token
-}
-
-// Returns why an AUTH line can't carry the token, or none if it can. It shows none of the token.
-pub fn token_fault(token: [u8]) -> LogLine? {
-  if token.is_empty() { return "is empty" }
-  if token.size > max_token_size { return "is over {max_token_size} bytes" }
-
-  text = token.utf8() else return "isn't UTF-8"
-  if parse_sign_in("AUTH {text}") != text { return "has white space in it" }
-  none
 }
 
 // `sender` is the name that the client signed in with.
