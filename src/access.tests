@@ -159,6 +159,12 @@ test "a slip in TOKENS is refused with the pair's place and why, and no part of 
   expect refusal_at_first_start("olga:{olga_token}{rest}") == "error: TOKENS: {reason}"
 }
 
+test "a control character in a token is refused with its place, ahead of a later slip" {
+  token = "q7Zk3vXw9Lm{each("\u{b}", "\u{1f}")}B2nRt5YhC8g"
+  expect refusal_at_first_start("olga:{olga_token},ann:{token}{each("", ",bo:short")}")
+    == "error: TOKENS: pair 2 has a control character in its token"
+}
+
 test "a token of 16 bytes signs in, and so does one that's padded as base64 is" {
   with_server(() => {
     token = each(ann_token.first_bytes(16), "{ann_token}==")
