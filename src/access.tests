@@ -181,36 +181,47 @@ table Slip        | reason: Str {
   two_colons      | "colon"
   two_words       | "white space"
   no_comma        | "colon"
+  unseen_in_token | "control character"
+  repeated_token  | "same token"
+  no_name         | "empty name"
+  long_name       | "over 255 bytes"
+  spaced_name     | "one word"
 }
 
-type Place = Int where 1 <= it <= 4
+// There are four people, whose pairs come after the office's.
+type Person = Int where 1 <= it <= 4
 
 // Names and tokens are made of letters that no message has, so any part of one would be noticed.
-fn name_at(place: Int) -> Text { "Z".repeat(place) }
-fn token_at(place: Int) -> Text { "Q".repeat(15 + place) }
+fn drawn_name(person: Int) -> Text { "Z".repeat(person) }
+fn drawn_token(person: Int) -> Text { "Q".repeat(15 + person) }
 
 // Returns what's written where the name belongs, and where the token does.
-fn slipped_pair(place: Int, slip: Slip?) -> (Text, Text) {
-  (name, token) = (name_at(place), token_at(place))
+fn slipped_pair(person: Int, slip: Slip?) -> (Text, Text) {
+  (name, token) = (drawn_name(person), drawn_token(person))
   match slip else return (name, token) {
     :reversed => (token, name)
     :reversed_spaced => (token, "{name} {token}")
-    :cut_short => (name, token.first_bytes(16 - place))
+    :cut_short => (name, token.first_bytes(16 - person))
     :two_colons => (name, ":{token}")
     :two_words => (name, "{token} {token}")
     :no_comma => (name, "{token};{name}:{token}")
+    :unseen_in_token => (name, "{token}\u{1}{token}")
+    :repeated_token => (name, token_of("office"))
+    :no_name => ("", token)
+    :long_name => ("Z".repeat(256), token)
+    :spaced_name => (" {name}", token)
   }
 }
 
 test "TOKENS lets everyone in, or is refused for its first bad pair and shows none of any" (
-  drawn: [(Place, Slip)?; 2],
+  drawn: [(Person, Slip)?; 2],
   is_json: Bool,
 ) {
   var slips = List<Slip?>.filled(4, none)
-  for (place, slip) in drawn.filter_map(each => each) { slips[place - 1] = slip }
+  for (person, slip) in drawn.filter_map(each => each) { slips[person - 1] = slip }
 
   var pairs = List.filled_by(4, at => slipped_pair(at + 1, slips[at]))
-  pairs.push(("office", token_of("office")))
+  pairs.insert(0, ("office", token_of("office")))
   tokens = if is_json {
     members = pairs.map(((name, token)) => "{json.encode(token)}: {json.encode(name)}")
     "\{{members.join(", ")}}"
@@ -222,14 +233,35 @@ test "TOKENS lets everyone in, or is refused for its first bad pair and shows no
     refusal = refusal_of(tokens)
     if slips.find_where(slip => slip is not none) is some(at) and slips[at] is some(slip) {
       expect refusal is some(message)
-        and message.contains("pair {at + 1} ")
+        and message.contains("pair {at + 2} ")
         and message.contains(slip.reason)
         and not (message.has('Z') or message.has('Q') or message.contains("office"))
     } else {
       expect refusal is none
-      for place in 1..=4 {
-        expect send("tablet {place}", "AUTH {token_at(place)}") == "OK {name_at(place)}"
+      for person in 1..=4 {
+        expect send("tablet {person}", "AUTH {drawn_token(person)}") == "OK {drawn_name(person)}"
       }
+    }
+  })
+}
+
+// The library refuses more than the server needs it to, and never says where. So this puts each
+// ASCII character in each part of the last pair, and lets the library be the judge.
+test "whatever one character does to a pair, a refusal gives that pair's place" {
+  set_time_limit(120s)
+  (name, token) = (drawn_name(2), drawn_token(2))
+  office = token_of("office")
+  (before, after) = each(
+    ("office:{office},Z", "Z:{token}"),
+    ("office:{office},{name}", token),
+    ("office:{office},{name}:Q", token),
+    (`{"` + office + `":"office","Q`, token + `":"ZZ"}`),
+    (`{"` + office + `":"office","` + token + `":"Z`, `Z"}`),
+  )
+  with_server(() => {
+    for code in 1..128 {
+      message = refusal_of("{before}{Char(u8(code))}{after}") else continue
+      expect message.contains("pair 2 ") and not message.has('Z') and not message.has('Q')
     }
   })
 }
