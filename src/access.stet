@@ -20,9 +20,6 @@ pub fn Staff.from_env() -> Staff {
   token_codes = check_tokens(setting)
   tokens = config.tokens_from_env("TOKENS")
 
-  // A name is one column of a register.
-  if not tokens.names().all(is_word) { fail config.invalid("TOKENS", "a name isn't one word") }
-
   office_names = config.list("OFFICE")
   if office_names.is_empty() or not office_names.all(name => tokens.has(name)) {
     fail config.invalid("OFFICE", "it has to list names from TOKENS")
@@ -40,10 +37,6 @@ fn check_tokens(setting: [u8]) -> TokenCodes {
   var codes = TokenCodes()
   for token in tokens { codes.add(token) }
   codes
-}
-
-fn is_word(name: Str) -> Bool {
-  not name.is_empty() and name.chars.all(c => c > ' ' and not c.is_space())
 }
 
 pub fn Staff.sign_in(self, socket: net.Conn, token: Str) -> Outcome<Caller> {

@@ -99,7 +99,7 @@ test "a name of one word can be in any script" {
 
 // Starts the server with this for TOKENS. Returns what it logged if it refused to start.
 fn refusal_of(tokens: Str) -> Text? {
-  send_sigterm()
+  if scenarios.program_is_running() { send_sigterm() }
   since = checkpoint()
   start(["TOKENS={tokens}"])
   if since.exit_codes().is_empty() { return none }
