@@ -1,0 +1,97 @@
+"""Helpers for the scripts that run the built server under a memory limit, which a scene can't set.
+
+The test runner sets PROGRAM and PORT.
+"""
+import os
+import socket
+import subprocess
+import tempfile
+import time
+
+PORT = int(os.environ["PORT"])
+NAMES = ["olga", "ann", "bo"]
+
+
+def token_of(name):
+    return f"{name}-0123456789abcdef"
+
+
+def filing(site, discharge):
+    return f"FILE {site} 2026-05-01T10:00:00Z 1 {discharge}"
+
+
+class Server:
+    """Runs for the length of a `with`, and is then stopped by SIGTERM. Olga is office staff."""
+
+    def __init__(self, folder, megabytes):
+        settings = {
+            "TOKENS": ",".join(f"{name}:{token_of(name)}" for name in NAMES),
+            "OFFICE": "olga",
+            "STET_MEMORY": f"{megabytes}M",
+            "DATA_THERE": str(int(os.path.exists(folder))),
+        }
+        self.log_file = tempfile.NamedTemporaryFile()
+        self.process = subprocess.Popen(
+            [os.environ["PROGRAM"], "--listen", f"127.0.0.1:{PORT}", "--data", folder],
+            env={**os.environ, **settings},
+            stdout=subprocess.PIPE,
+            stderr=self.log_file,
+        )
+        self.has_listened = bool(self.process.stdout.readline())
+
+    def log(self):
+        with open(self.log_file.name) as file:
+            return file.read()
+
+    def __enter__(self):
+        return self
+
+    def __exit__(self, failure, *_):
+        try:
+            if failure:
+                print(self.log()[-2000:])
+            elif self.process.poll() is None:
+                self.process.terminate()
+                assert self.process.wait(timeout=60) == 0
+        finally:
+            self.process.kill()
+
+
+class Client:
+    """Connects and sends AUTH, whose reply is `greeting`."""
+
+    def __init__(self, name):
+        self.socket = socket.create_connection(("127.0.0.1", PORT), timeout=30)
+        self.lines = self.socket.makefile("r")
+        self.greeting = self.ask(f"AUTH {token_of(name)}")
+
+    def send(self, request):
+        self.socket.sendall(f"{request}\n".encode())
+
+    def read(self):
+        """Returns the next line, which is empty if the server has closed the connection."""
+        return self.lines.readline().removesuffix("\n")
+
+    def ask(self, request):
+        self.send(request)
+        return self.read()
+
+    def close(self):
+        self.lines.close()
+        self.socket.close()
+
+
+def sign_in(name):
+    client = Client(name)
+    assert client.greeting == f"OK {name}", (name, client.greeting)
+    return client
+
+
+def sign_in_once_free(name):
+    """Allows time for the server to see that one of that name's connections has ended."""
+    deadline = time.monotonic() + 20
+    while (client := Client(name)).greeting == "ERR try_again" and time.monotonic() < deadline:
+        client.close()
+        time.sleep(0.02)
+    assert client.greeting == f"OK {name}", (name, client.greeting)
+    return client
