@@ -27,7 +27,7 @@ class Server:
         settings = {
             "TOKENS": ",".join(f"{name}:{token_of(name)}" for name in NAMES),
             "OFFICE": "olga",
-            "STET_MEMORY": f"{megabytes}M",
+            "STET_MEMORY": f"{int(megabytes * 1024)}K",
             "DATA_THERE": str(int(os.path.exists(folder))),
         }
         self.log_file = tempfile.NamedTemporaryFile()
