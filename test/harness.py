@@ -7,6 +7,7 @@ import socket
 import subprocess
 import tempfile
 import time
+from concurrent.futures import ThreadPoolExecutor
 
 PORT = int(os.environ["PORT"])
 NAMES = ["olga", "ann", "bo"]
@@ -43,6 +44,13 @@ class Server:
         with open(self.log_file.name) as file:
             return file.read()
 
+    def has_exited_for_memory(self):
+        """If it has exited, it has to be with 1, and to have said that memory is short."""
+        if self.process.poll() is None:
+            return False
+        assert self.process.returncode == 1 and "memory is too short" in self.log()
+        return True
+
     def __enter__(self):
         return self
 
@@ -60,8 +68,8 @@ class Server:
 class Client:
     """Connects and sends AUTH, whose reply is `greeting`."""
 
-    def __init__(self, name):
-        self.socket = socket.create_connection(("127.0.0.1", PORT), timeout=30)
+    def __init__(self, name, timeout=30):
+        self.socket = socket.create_connection(("127.0.0.1", PORT), timeout=timeout)
         self.lines = self.socket.makefile("r")
         self.greeting = self.ask(f"AUTH {token_of(name)}")
 
@@ -95,3 +103,21 @@ def sign_in_once_free(name):
         time.sleep(0.02)
     assert client.greeting == f"OK {name}", (name, client.greeting)
     return client
+
+
+def file_all(filings, connections):
+    """Ann sends them all. Each has to be accepted, or get ERR try_again. Returns how many were."""
+
+    def send_share(first):
+        client, share, accepted = sign_in_once_free("ann"), filings[first::connections], 0
+        for at in range(0, len(share), 200):
+            batch = share[at : at + 200]
+            client.send("\n".join(batch))
+            replies = [client.read() for _ in batch]
+            assert all(reply.startswith("OK ") or reply == "ERR try_again" for reply in replies)
+            accepted += len(replies) - replies.count("ERR try_again")
+        client.close()
+        return accepted
+
+    with ThreadPoolExecutor(connections) as pool:
+        return sum(pool.map(send_share, range(connections)))
