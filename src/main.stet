@@ -9,6 +9,7 @@ import server/config
 import server/listener
 import server/state_machine
 import ./access { Staff }
+import ./memory
 import ./state { Engine, State }
 import ./talk
 
@@ -21,13 +22,15 @@ fn serve(address: net.Address, staff: Staff) {
   // A client only reaches the sites through `respond`, whose claims say who may do what.
   claim never uses Engine except [talk.respond]
 
-  has_listened = listener.serve(
-    address.host,
-    address.port,
-    talk.options,
-    port => Console.line("listening on {address.line_with_port(port)}"),
-    connection => talk.handle_connection(edit connection, staff),
-    talk.send_goodbye,
+  has_listened = memory.serve_while_enough(
+    () => listener.serve(
+      address.host,
+      address.port,
+      talk.options,
+      port => Console.line("listening on {address.line_with_port(port)}"),
+      connection => talk.handle_connection(edit connection, staff),
+      talk.send_goodbye,
+    )
   )
   if not has_listened { fail config.exit_error(1, "the listener didn't start") }
 }
