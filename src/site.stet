@@ -86,8 +86,18 @@ pub fn Site.file(edit self, measurement: Measurement) -> Entry {
   assessment =
     ratings.assess(@ratings, measurement.taken_at, measurement.stage, measurement.discharge)
   entry = Entry { number: @register.size + 1, measurement, assessment }
+  @register.reserve_exact(room_to_next_step(@register.size))
   @register.push(entry)
   entry
+}
+
+// A register grows in fixed steps, so that it takes no more memory after a restart than before. One
+// from a snapshot has no spare room, and `push` would double it from whatever size it had then.
+// A small one goes to the next power of two, since finer steps would fragment the heap.
+fn room_to_next_step(size: Size) -> Int {
+  doubled = 1 << size.bit_width()
+  step = if size < 1_024 { doubled } else { doubled / 16 }
+  step - size % step
 }
 
 // Returns the entry's exclusion. One that's already excluded keeps the exclusion that it has.
