@@ -84,6 +84,17 @@ class Client:
         self.send(request)
         return self.read()
 
+    def report(self, request):
+        """Returns all the lines of the reply, or None if the connection was reset."""
+        try:
+            first = self.ask(request)
+            assert first.startswith("OK "), first
+            lines = [self.read() for _ in range(int(first.split()[1]))]
+        except ConnectionResetError:
+            return None
+        assert all(lines), "it was cut short, and not reset"
+        return [first] + lines
+
     def close(self):
         self.lines.close()
         self.socket.close()
