@@ -10,7 +10,8 @@ import time
 from concurrent.futures import ThreadPoolExecutor
 
 PORT = int(os.environ["PORT"])
-NAMES = ["olga", "ann", "bo"]
+LONGEST_NAME = "n" * 255
+NAMES = ["olga", "ann", "bo", LONGEST_NAME]
 
 
 def token_of(name):
@@ -116,11 +117,11 @@ def sign_in_once_free(name):
     return client
 
 
-def file_all(filings, connections):
-    """Ann sends them all. Each has to be accepted, or get ERR try_again. Returns how many were."""
+def file_all(filings, connections, name="ann"):
+    """Each has to be accepted, or get ERR try_again. Returns how many were."""
 
     def send_share(first):
-        client, share, accepted = sign_in_once_free("ann"), filings[first::connections], 0
+        client, share, accepted = sign_in_once_free(name), filings[first::connections], 0
         for at in range(0, len(share), 200):
             batch = share[at : at + 200]
             client.send("\n".join(batch))

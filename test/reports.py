@@ -1,6 +1,9 @@
 #!/usr/bin/env python3
 """A report that's short of memory resets its own connection, and does nothing to anyone else's."""
-from harness import Server, file_all, filing, sign_in
+import threading
+from concurrent.futures import ThreadPoolExecutor
+
+from harness import LONGEST_NAME, Server, file_all, filing, sign_in, sign_in_once_free
 
 FIT = "FIT A 1"
 TRY = "TRY A 2026-01-01 0:0 1:11"
@@ -35,5 +38,54 @@ def a_long_list_of_sites():
         sign_in("bo")
 
 
+def keep_filing(client, is_done):
+    while not is_done.wait(0.001):
+        assert client.ask(filing("B", 1)) in ["OK 1 unrated - - -", "ERR try_again"]
+
+
+def others_are_served_as_before(folder, megabytes, request, whole):
+    """Olga asks more times than she has places, while Ann files. Returns whether it ever came."""
+    with Server(folder, megabytes), ThreadPoolExecutor(3) as pool:
+        ann, is_done, short_report = sign_in("ann"), threading.Event(), TRY.replace(" A ", " B ")
+        before = ann.ask(filing("B", 1)), sign_in("olga").report(short_report)
+        assert before[1] is not None
+
+        tablets = [pool.submit(keep_filing, sign_in("ann"), is_done) for _ in range(3)]
+        try:
+            for _ in range(megabytes + 1):
+                lines = sign_in_once_free("olga").report(request)
+                if lines is not None:
+                    assert lines == whole
+                    break
+        finally:
+            is_done.set()
+
+        for tablet in tablets:
+            tablet.result()
+        assert (ann.ask(filing("B", 1)), sign_in("olga").report(short_report)) == before
+        sign_in("bo")
+        return lines is not None
+
+
+def no_limit_lets_a_report_harm_others(folder, name, filings, requests):
+    """The data takes about 12 MB. The limit rises from just over that until the report fits."""
+    with Server(folder, 1024):
+        assert sign_in("olga").ask("RATE A 2026-01-01 0:0 1:10") == "OK 1"
+        assert sign_in("ann").ask(filing("B", 1)) == "OK 1 unrated - - -"
+        assert file_all(filings, 20, name) == len(filings)
+        wholes = [sign_in("olga").report(request) for request in requests]
+
+    for request, whole in zip(requests, wholes):
+        megabytes = 16
+        while not others_are_served_as_before(folder, megabytes, request, whole):
+            megabytes += megabytes // 5
+            assert megabytes < 128, "it never came"
+        assert megabytes > 16, "it was never short of memory"
+
+
 a_long_report()
 a_long_list_of_sites()
+at_one_site = [filing("A", n) for n in range(30_000)]
+no_limit_lets_a_report_harm_others("long-name", LONGEST_NAME, at_one_site, [FIT, TRY])
+at_long_codes = [filing(f"S{n}".ljust(64, "_"), 1) for n in range(36_000)]
+no_limit_lets_a_report_harm_others("long-codes", "ann", at_long_codes, ["SITES"])
