@@ -20,6 +20,29 @@ pub data Sample { rating_number: Size, rating: Rating, gaugings: List<Gauging> }
 pub data Row { entry: Entry, exclusion: Exclusion? }
 pub data Report { summary: Summary, rows: List<Row> }
 
+// The bytes that a gauging takes apart from its names', if half of its list is spare room.
+const gauging_memory = 256
+
+// Returns the most bytes that the gaugings of a sample take, without copying any.
+pub fn sample_memory(site: Site, subject: Subject) -> Int {
+  period = match subject {
+    :rating(number) => {
+      rating = site.ratings.get(number - 1) else return 0
+      ratings.period_in_force(site.ratings, number, rating.start)
+    }
+    :draft(draft) => ratings.period_in_force(site.ratings, site.ratings.size + 1, draft.start)
+  }
+
+  var total = 0
+  for entry in site.register {
+    if not period.has(entry.measurement.taken_at) { continue }
+    total += gauging_memory + entry.measurement.hydrographer.size
+    if site.exclusions.get(entry.number) is some(exclusion) { total += exclusion.excluded_by.size }
+  }
+
+  total
+}
+
 // Returns none if the site has no such rating.
 pub fn take_sample(site: Site, subject: Subject) -> Sample? {
   claim if subject is :rating(number) { (result is not none) == (1 <= number <= site.ratings.size) }

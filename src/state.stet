@@ -10,7 +10,10 @@ import ./site { Entry, Exclusion, Measurement, Refusal, Site }
 import ./tallies { Tally }
 import ./units { SiteCode }
 
-pub shared port Engine = state_machine.Machine<State, Command, Query, Receipt, Refusal, Finding>
+// A finding is frozen so that it isn't copied on its way out of the engine. If a connection were
+// stopped during that copy, for lack of memory, the engine would hold the finding for good.
+pub shared port Engine =
+  state_machine.Machine<State, Command, Query, Receipt, Refusal, Frozen<Finding>>
 
 pub type State { sites: Map<SiteCode, Site> = Map() }
   // **Permanence.** No command loses a site, or changes what an entry's or a rating's number there
@@ -71,9 +74,11 @@ spec fn Command.site_code(self) -> SiteCode {
 
 pub type Receipt = filed(Entry) | rated(number: Int) | excluded(Exclusion) | included
 
-// Each kind of query gets the finding of the same name.
-pub type Query = page(PageQuery) | sample(ReportQuery) | tallies
-pub type Finding = page(Page) | sample(Sample?) | tallies(List<Tally>)
+// Each kind of query gets the finding of the same name. Nothing stops the engine from using up the
+// server's memory, so a query whose finding grows with the data says how many bytes it has room
+// for, and gets `too_large` if it would take more.
+pub type Query = page(PageQuery) | sample(ReportQuery, room: Int) | tallies(room: Int)
+pub type Finding = page(Page) | sample(Sample?) | tallies(List<Tally>) | too_large
 
 // Asks for all that a report needs. Any command can change a report, so it can't be read in pages.
 pub data ReportQuery { code: SiteCode, subject: Subject }
@@ -89,6 +94,9 @@ pub type Item = entry(Entry) | rating(number: Int, rating: Rating)
 
 // Other callers wait while the engine copies a page, so pages are small.
 const entries_per_page = 256
+
+// The bytes that a tally takes apart from its code's, if half of its list is spare room.
+const tally_memory = 128
 
 pub fn State.new() -> State {
   claim result.sites.is_empty()
@@ -186,18 +194,35 @@ pub fn State.execute(edit self, command: Command) -> Receipt fails Refusal {
   }
 }
 
-pub fn State.look_up(self, query: Query) -> Finding {
-  claim match query {
-    :page(asked) => result == :page(@page(asked))
-    :sample(asked) => result == :sample(@sample(asked))
-    :tallies => result == :tallies(@tallies())
+pub fn State.look_up(self, query: Query) -> Frozen<Finding> {
+  claim result.value == match query {
+    :page(asked) => Finding.page(@page(asked))
+    :sample(asked, room) => if @sample_memory(asked) <= room {
+      :sample(@sample(asked))
+    } else {
+      :too_large
+    }
+    :tallies(room) => if @tallies_memory() <= room { :tallies(@tallies()) } else { :too_large }
   }
 
-  match query {
-    :page(asked) => :page(@page(asked))
-    :sample(asked) => :sample(@sample(asked))
-    :tallies => :tallies(@tallies())
-  }
+  Frozen.of(match query {
+    :page(asked) => Finding.page(@page(asked))
+    :sample(asked, room) if @sample_memory(asked) <= room => :sample(@sample(asked))
+    :tallies(room) if @tallies_memory() <= room => :tallies(@tallies())
+    :sample(_, _) | :tallies(_) => :too_large
+  })
+}
+
+// Returns the most bytes that the tallies take, without making them.
+fn State.tallies_memory(self) -> Int {
+  var total = 0
+  for code, _ in @sites { total += tally_memory + code.size }
+  total
+}
+
+fn State.sample_memory(self, query: ReportQuery) -> Int {
+  site = @sites.get(query.code) else return 0
+  fit.sample_memory(site, query.subject)
 }
 
 // Any filing or rating can change these, so they can't be read in pages.

@@ -8,6 +8,7 @@ import server/slots
 import server/state_machine
 import ./access { Caller, Staff }
 import ./fit { Sample }
+import ./memory
 import ./replies
 import ./requests { Rejection }
 import ./site { Refusal }
@@ -192,20 +193,28 @@ fn read_page(query: PageQuery) -> Page {
 
 fn read_sample(query: ReportQuery) -> Sample? {
   claim before state_machine.look_up<State, Command, Query, Receipt>(_, given) {
-    given == :sample(query)
+    given is :sample(asked, _) and asked == query
   }
 
   claim if succeeds {
-    last state_machine.look_up<State, Command, Query, Receipt, Refusal, Finding>(
+    last state_machine.look_up<State, Command, Query, Receipt, Refusal, Frozen<Finding>>(
       _, _,
     ) returned :sample(found) and found == result
   }
 
-  :sample(sample) = state_machine.look_up(Engine, :sample(query)) else {
-    panic("that asked for a sample")
+  match state_machine.look_up(Engine, :sample(query, memory.room_for_copy())) {
+    :sample(sample) => sample
+    :too_large => fail reset_for_memory()
+    :page(_) | :tallies(_) => panic("that asked for a sample")
   }
+}
 
-  sample
+// The connection ends as it would if it had run out of memory itself.
+fn reset_for_memory() -> listener.EndReason {
+  Log.line(
+    "there isn't enough memory for a report or the list of sites, so its connection is reset"
+  )
+  :aborted
 }
 
 // Sends a count, and then that many lines. It holds one page at a time, however long the listing
@@ -299,7 +308,7 @@ fn send_sites(edit connection: listener.Connection, token_codes: TokenCodes) {
 fn write_sites(token_codes: TokenCodes) -> Frozen<Text>? {
   claim state_machine.look_up.calls.size == 1
   claim before replies.sites_text(given) {
-    last state_machine.look_up<State, Command, Query, Receipt, Refusal, Finding>(
+    last state_machine.look_up<State, Command, Query, Receipt, Refusal, Frozen<Finding>>(
       _, _,
     ) returned :tallies(found) and given == tallies.listed(found, token_codes)
   }
@@ -308,7 +317,9 @@ fn write_sites(token_codes: TokenCodes) -> Frozen<Text>? {
     every tally in given { not token_codes.is_any_in(tally.code) }
   }
 
-  :tallies(found) = state_machine.look_up(Engine, :tallies) else panic("that asked for tallies")
+  finding = state_machine.look_up(Engine, :tallies(memory.room_for_copy()))
+  if finding is :too_large { fail reset_for_memory() }
+  :tallies(found) = finding else panic("that asked for tallies")
   cores.compute(() => Frozen.of(replies.sites_text(tallies.listed(found, token_codes))))
 }
 

@@ -61,7 +61,7 @@ class Server:
                 print(self.log()[-2000:])
             elif self.process.poll() is None:
                 self.process.terminate()
-                assert self.process.wait(timeout=60) == 0
+                assert self.process.wait(timeout=60) == 0, self.log()[-2000:]
         finally:
             self.process.kill()
 

@@ -1,0 +1,81 @@
+// The engine copies nothing that's larger than the room that it's given.
+import bytes
+import ./curve { Curve, Point }
+
+type NameSize = Int where 1 <= it <= 255
+type CodeSize = Int where 1 <= it <= 64
+type Day = Int where 0 <= it <= 3
+
+data Filed { name_size: NameSize, day: Day, excluder_size: NameSize? }
+
+fn start_of(day: Day) -> Moment { Moment.from_ms(0) + 24h * day }
+
+fn rating_from(day: Day) -> Rating {
+  points = [Point { stage: 0, discharge: 0 }, Point { stage: 1, discharge: 10 }]
+  Rating { start: start_of(day), curve: Curve.through(points) else panic("those rise") }
+}
+
+// The ratings start on days 1 and 3.
+fn state_with(filings: [Filed]) -> State {
+  var state = State()
+  for day in [1, 3] { _ = state.execute(:rate("AVON", rating_from(Day(day)))) }
+  for at, filed in filings {
+    measurement = Measurement {
+      taken_at: start_of(filed.day) + 1ms * at,
+      stage: 1,
+      discharge: 10,
+      hydrographer: "n".repeat(filed.name_size),
+    }
+
+    _ = state.execute(:file("AVON", measurement))
+    if filed.excluder_size is some(size) {
+      exclusion = Exclusion { reason: :ice, excluded_by: "n".repeat(size) }
+      _ = state.execute(:exclude("AVON", Size(at + 1), exclusion))
+    }
+  }
+
+  state
+}
+
+fn size_of<T: Owned>(value: T) -> Int { bytes.memory_size(value) else panic("it's plain data") }
+
+// An item's place in a list takes this much, and a list may have as many again to spare.
+fn gauging_place() -> Int {
+  measurement = Measurement { taken_at: start_of(0), stage: 0, discharge: 0, hydrographer: "" }
+  size_of(fit.Gauging { number: 1, measurement, exclusion: none })
+}
+
+test "a sample is refused if it may not fit, and is taken if there's ample room" (
+  filings: List<Filed>,
+  draft_day: Day,
+) {
+  state = state_with(filings)
+  subject = each(Subject.rating(1), Subject.rating(2), Subject.draft(rating_from(draft_day)))
+  query = ReportQuery { code: "AVON", subject }
+  sample = state.sample(query) else panic("the site has that rating")
+  needed = sample.gaugings.sum(gauging => size_of(gauging) + gauging_place())
+
+  expect needed == 0 or state.look_up(:sample(query, needed - 1)) is :too_large
+  expect state.look_up(:sample(query, 2 * needed)).value == :sample(sample)
+}
+
+test "a rating that the site doesn't have isn't found, however little room there is" {
+  state = state_with([Filed { name_size: 3, day: 1, excluder_size: none }])
+  query = ReportQuery { code: SiteCode(each("AVON", "TAY")), subject: :rating(each(0, 3)) }
+  expect state.look_up(:sample(query, 0)) is :sample(none)
+}
+
+test "the tallies are refused if they may not fit, and are made if there's ample room" (
+  code_sizes: List<CodeSize>,
+) {
+  var state = State()
+  for size in code_sizes {
+    _ = state.execute(:rate(SiteCode("A".repeat(size)), rating_from(0)))
+  }
+
+  place = size_of(Tally { code: "A", entries: 0, ratings: 0 }) - 16  // less its code's block
+  needed = state.tallies().sum(tally => size_of(tally) + place)
+
+  expect needed == 0 or state.look_up(:tallies(needed - 1)) is :too_large
+  expect state.look_up(:tallies(2 * needed)).value == :tallies(state.tallies())
+}
