@@ -30,6 +30,16 @@ pub type Site {
 
 pub Site is Bytes
 
+// A piece of a site, for a snapshot. It's small, however large the site is.
+pub type Part =
+  | rating(Rating)
+  | entries(entries: List<Entry>, register_size: Size)
+  | exclusion(number: Int, exclusion: Exclusion)
+
+pub Part is Bytes
+
+const entries_per_part = 64
+
 // Why a site refused a request. The client gets "ERR" and the case's name.
 pub type Refusal = not_in_force | replaced | not_found
 
@@ -109,4 +119,25 @@ pub fn Site.exclude(edit self, number: Size, exclusion: Exclusion) -> Exclusion 
 pub fn Site.include(edit self, number: Size) {
   if not 1 <= number <= @register.size { fail Refusal.not_found }
   _ = @exclusions.swap_remove(number)
+}
+
+pub fn Site.each_part(self, save: fn(take Part)) {
+  for rating in @ratings { save(:rating(rating)) }
+  for entries in @register.chunks(entries_per_part) { save(:entries(copy entries, @register.size)) }
+  for number, exclusion in @exclusions { save(:exclusion(number, exclusion)) }
+}
+
+// Given what `each_part` saved, in order, this makes a new site into the same one.
+pub fn Site.restore(edit self, part: Part) {
+  match part {
+    :rating(rating) => @ratings.push(rating)
+    :entries(entries, register_size) => {
+      @register.reserve_exact(register_size - @register.size)
+      for entry in entries {
+        if entry.number != @register.size + 1 { panic("a register is saved in order of number") }
+        @register.push(entry)
+      }
+    }
+    :exclusion(number, exclusion) => @exclusions[number] = exclusion
+  }
 }

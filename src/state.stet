@@ -6,7 +6,7 @@ import bytes { Bytes }
 import server/state_machine
 import ./fit { Sample, Subject }
 import ./ratings { Rating }
-import ./site { Entry, Exclusion, Measurement, Refusal, Site }
+import ./site { Entry, Exclusion, Measurement, Part, Refusal, Site }
 import ./tallies { Tally }
 import ./units { SiteCode }
 
@@ -18,13 +18,13 @@ pub shared port Engine =
 pub type State { sites: Map<SiteCode, Site> = Map() }
   // **Permanence.** No command loses a site, or changes what an entry's or a rating's number there
   // stands for.
-  claim every method {
+  claim every method except [restore_whole] {
     every code, before in old @sites { @sites.get(code) is some(after) and keeps(before, after) }
   }
 
   // **No double entries.** This is claimed of each change and not of each State, because a claim on
   // the type is tested as the data is loaded, which would compare every pair of entries.
-  claim every method {
+  claim every method except [restore, restore_whole] {
     every code: SiteCode {
       if has_no_repeat((old self).register_at(code)) { has_no_repeat(@register_at(code)) }
     }
@@ -54,7 +54,32 @@ spec fn State.exclusion_at(self, code: SiteCode, number: Int) -> Exclusion? {
   if @sites.get(code) is some(site) { site.exclusions.get(number) } else { none }
 }
 
-pub State is Bytes
+// A snapshot is a series of small rows. The engine reads each back as it saves it, and the process
+// ends if there isn't the memory for that, as there may not be for a whole state beside a report.
+pub data Row { code: SiteCode, part: Part }
+
+pub Row is Bytes
+
+// A snapshot from a release that saved the state whole.
+type WholeState { sites: Map<SiteCode, Site> = Map() }
+
+WholeState is Bytes
+
+pub State is state_machine.InRows {
+  Row = Row
+
+  fn each_row(self, save: fn(take Row)) {
+    for code, site in @sites { site.each_part(part => save(Row { code, part })) }
+  }
+
+  fn restore(edit self, row: Row) { @sites.get_or_insert(row.code, Site()).restore(row.part) }
+
+  fn restore_whole(edit self, saved: [u8]) -> Bool {
+    whole = bytes.try_decode<WholeState>(saved) else return false
+    @sites = take whole.sites
+    true
+  }
+}
 
 pub type Command =
   | file(code: SiteCode, measurement: Measurement)

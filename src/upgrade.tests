@@ -1,6 +1,6 @@
 // A data folder that an earlier release left still opens.
 import codec
-import server/scenarios
+import server/scenarios { close, kill, send_sigterm, start }
 import ./clients { send, token_of }
 import ./main
 
@@ -18,8 +18,21 @@ const snapshot = """
   333439362031200a
   """
 
-fn with_old_folder(scene: fn()) {
-  saved = codec.from_hex(snapshot.replace("\n", "")) else panic("that's hex")
+// The same from the last release that saved its state whole. It has two sites, and an exclusion.
+const last_whole_snapshot = """
+  0a0a0a0a0a0a0a0a0a0a0a0a0a0a0a0a0a0a0a0a0a0a0a0a0a0a0a0a0a0a0a0a0a0a0a0a0a0a0a0a0a0a0a0a0a0a3431
+  3734393832393734202332203331350a0a323035393039373936332030205381bdbd644454454d4583a85cb985dd97a2
+  032957766b8d8fc22f150183cd84f2a972d2001950c3c0a36d01847712116034727ee919f4011e00689c25634e061950
+  c3446f6c6761c22f150183cd84f2a972d219d0071950c3c080f902847712116034727ee919f4011e00a8d9a4be500619
+  60ea446f6c6761620282baa67ebec006b8446f6c6761a102f4612c9f1e004020464847068153dba20277123472000019
+  e8031aa086014354415983a85cb985dd97a1032957766b8d8fc0a54401847712116034727ee919e8031e00a8d9a4be50
+  06191027446f6c676160600a0a323138343231333439362031200a
+  """
+
+fn with_old_folder(scene: fn()) { with_folder(snapshot, scene) }
+
+fn with_folder(hex: Str, scene: fn()) {
+  saved = codec.from_hex(hex.replace("\n", "")) else panic("that's hex")
   emptied = "\n{"-".repeat(62)}\n"
   scenarios.run(
     main.main,
@@ -79,5 +92,24 @@ test "an old folder's sites are listed like any others" {
     expect send("ann", "SITES") == "OK 1\nTEME 2 3"
     expect send("ann", "FILE TAY 2026-06-01T10:00:00Z 0.5 5") == "OK 1 unrated - - -"
     expect send("ann", "SITES") == "OK 2\nTAY 1 0\nTEME 2 3"
+  })
+}
+
+test "a state that was saved whole keeps its exclusions, and lasts once it's been saved in rows" {
+  with_folder(last_whole_snapshot, () => {
+    for _ in 0..2 {
+      expect send("ann", "AUTH {token_of("ann")}") == "OK ann"
+      expect send("ann", "FILE TAY 2026-06-01T10:00:00Z 0.5 5") == "OK 2 unrated - - -"
+      expect send("ann", "SITES") == "OK 2\nTAY 2 0\nTEME 2 1"
+      expect send("ann", "FIT TEME 1") == """
+        OK 2 1 0.00% 0.00% 0
+        1 olga 2026-04-01T10:00:00.000Z 0.500 5.0000 excellent 1 5.0000 0.00% - -
+        2 olga 2026-05-01T10:00:00.000Z 0.500 6.0000 poor 1 5.0000 20.00% weed olga
+        """
+
+      if each(true, false) { send_sigterm() } else { kill() }
+      close("ann")
+      start([])
+    }
   })
 }
