@@ -24,7 +24,7 @@ pub data Report { summary: Summary, rows: List<Row> }
 const gauging_memory = 256
 
 // Returns the most bytes that the gaugings of a sample take, without copying any.
-pub fn sample_memory(site: Site, subject: Subject) -> Int {
+pub fn sample_memory(site: Site, subject: Subject) -> i128 {
   period = match subject {
     :rating(number) => {
       rating = site.ratings.get(number - 1) else return 0
@@ -33,7 +33,7 @@ pub fn sample_memory(site: Site, subject: Subject) -> Int {
     :draft(draft) => ratings.period_in_force(site.ratings, site.ratings.size + 1, draft.start)
   }
 
-  var total = 0
+  var total: i128 = 0
   for entry in site.register {
     if not period.has(entry.measurement.taken_at) { continue }
     total += gauging_memory + entry.measurement.hydrographer.size

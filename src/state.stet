@@ -245,7 +245,7 @@ fn State.tallies_memory(self) -> Int {
   total
 }
 
-fn State.sample_memory(self, query: ReportQuery) -> Int {
+fn State.sample_memory(self, query: ReportQuery) -> i128 {
   site = @sites.get(query.code) else return 0
   fit.sample_memory(site, query.subject)
 }

@@ -44,7 +44,7 @@ def keep_filing(client, is_done):
 
 
 def others_are_served_as_before(folder, megabytes, request, whole):
-    """Olga asks more times than she has places, while Ann files. Returns whether it ever came."""
+    """Olga asks a few times, while Ann files. Returns whether the report ever came."""
     with Server(folder, megabytes), ThreadPoolExecutor(3) as pool:
         ann, is_done, short_report = sign_in("ann"), threading.Event(), TRY.replace(" A ", " B ")
         before = ann.ask(filing("B", 1)), sign_in("olga").report(short_report)
@@ -52,7 +52,7 @@ def others_are_served_as_before(folder, megabytes, request, whole):
 
         tablets = [pool.submit(keep_filing, sign_in("ann"), is_done) for _ in range(3)]
         try:
-            for _ in range(megabytes + 1):
+            for _ in range(3):
                 lines = sign_in_once_free("olga").report(request)
                 if lines is not None:
                     assert lines == whole
@@ -64,6 +64,10 @@ def others_are_served_as_before(folder, megabytes, request, whole):
             tablet.result()
         assert (ann.ask(filing("B", 1)), sign_in("olga").report(short_report)) == before
         sign_in("bo")
+
+        # The connections that were reset have given back their places.
+        held = [sign_in_once_free("olga") for _ in range(megabytes)]
+        assert held[0].ask("RATINGS B") == "OK 0"
         return lines is not None
 
 
