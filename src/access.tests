@@ -165,6 +165,19 @@ test "a control character in a token is refused with its place, ahead of a later
     == "error: TOKENS: pair 2 has a control character in its token"
 }
 
+test "a refusal of OFFICE shows no token, even one that stands where a name belongs" {
+  with_server(() => {
+    send_sigterm()
+    since = checkpoint()
+    start([
+      "TOKENS=olga:{olga_token},{ann_token}:annabel.featherstonehaugh",
+      "OFFICE={each(olga_token, "{ann_token},,olga", "annabel.featherstonehaugh")}",
+    ])
+    expect since.exit_codes() == [2]
+    expect not since.was_logged(olga_token) and not since.was_logged(ann_token)
+  })
+}
+
 test "a token of 16 bytes signs in, and so does one that's padded as base64 is" {
   with_server(() => {
     token = each(ann_token.first_bytes(16), "{ann_token}==")

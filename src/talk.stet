@@ -211,9 +211,7 @@ fn read_sample(query: ReportQuery) -> Sample? {
 
 // The connection ends as it would if it had run out of memory itself.
 fn reset_for_memory() -> listener.EndReason {
-  Log.line(
-    "there isn't enough memory for a report or the list of sites, so its connection is reset"
-  )
+  Log.line("too little memory for a report or the list of sites, so its connection is reset")
   :aborted
 }
 
