@@ -1,8 +1,5 @@
 # Notes
 
-## Open question
-**Should `SITES` list a site whose code holds someone's token?** It was asked to list every site, but a token that's sent as a site's code is saved, and listing it would break rule 9. So for now that site is left out, and isn't counted. That has two costs. The office doesn't see what was filed there until the token is replaced. And office staff can test a guess at a token, in any case and with no throttle, by filing at it and seeing whether it's listed, which matters if a token is short.
-
 ## Rules that must always hold
 1. Each site's numbers start at one, with no gap and no repeat, however many tablets file at once.
 2. A number that I was given stays with my measurement, even after a crash or a restart, and its entry never changes.
@@ -21,6 +18,10 @@
 15. A confirmed `EXCLUDE` or `INCLUDE` lasts through a crash or a restart.
 16. `SITES` changes nothing, and has as many lines as its first line says.
 17. The counts in `SITES` are those that `REGISTER` and `RATINGS` would have given at one instant, whatever is filed or rated while it's being sent.
+18. A server that's running never falls silent for lack of memory. It goes on answering, or it exits and says why.
+19. A report or a list of sites that's short of memory resets only the connection that asked for it.
+20. A message about a refused setting never shows a token, whichever way round its pair was written.
+21. However many connections one person opens, the others can still sign in.
 
 ## Other rules
 - A filing is a repeat if its site, time, stage, discharge and sender's name all match an entry. It gets that entry's number and grade.
@@ -36,9 +37,11 @@
 - A time is kept to the microsecond, and anything finer is dropped.
 - A site begins with its first rating or measurement, so a mistyped code begins a new site. One that nobody has used has an empty register and no ratings.
 - A request is never refused because its site's code is a token, since the answer would let a caller test guesses.
-- `SITES` leaves out a site if any part of its code is a token in `TOKENS`, ignoring case. Once that token has been replaced, the site is listed.
+- `SITES` leaves out a site if any part of its code is a whole token in `TOKENS`, ignoring case. Once that token has been replaced, the site is listed.
 - There's no archive import, and no limit on what one person files.
 - A log that has lost its end still starts, since the server has to come back by itself after a power cut. The server logs that, and gives any lost numbers out again.
 - A listing shows the site as it was when the listing began. If it can't be finished, the connection is reset.
 - A connection is closed after five minutes of silence, or if one request takes over two minutes to arrive.
+- After its last reply, a connection has up to 8 seconds to finish sending. In any 8 seconds, at most an eighth of the server's room for connections is given that time. Any more are closed at once, so a client that's still sending may get a reset in place of that reply.
+- `TOKENS` may also be a JSON object that maps each token to a name. Each member is a pair, under the same rules.
 - A change to TOKENS or OFFICE takes effect at the next start.

@@ -9,9 +9,11 @@ A TCP server where field tablets file discharge measurements. It gives each one 
     export OFFICE=olga
     tmp/main --listen 127.0.0.1:7000 --data data
 
-`TOKENS` has a `name:token` pair for each person, and `OFFICE` lists the names of the office staff, with commas. A name is one word, in any script, with no space of any kind. Make each token from 16 random bytes or more, written as one word of at most 1,019 bytes. If `AUTH` couldn't carry a token, the server exits with 2, and says whose it is and why. The connection isn't encrypted, so have tablets reach it through a VPN or a TLS tunnel.
+`TOKENS` has a `name:token` pair for each person, and `OFFICE` lists the names of the office staff, with commas. A name is one word, in any script, with no space of any kind. Make each token from 16 random bytes or more. The connection isn't encrypted, so have tablets reach it through a VPN or a TLS tunnel.
 
-After the first start, set `DATA_THERE=1`, so that a mistyped folder can't begin the numbers again. Stop the server with SIGTERM before you upgrade it, since a new build refuses the log that an old one left in a crash. If you start from an old or partial copy of the folder, the numbers that it lacks are given out again. A release from before `EXCLUDE` can't open a folder that this one has saved.
+A token has to be one word of 16 to 1,019 bytes, with no colon or control character, and can't be used twice. If a pair is at fault, the server exits with 2, before it listens or touches the data folder. It gives the first such pair's place in `TOKENS`, counting from one, and why, and shows no part of any pair. **Replace any token that's under 16 bytes or has a colon before you upgrade to this release.** The server can't always tell a name from a token, so **a reversed pair whose name is one word of 16 bytes or more will still start,** and anyone who sends that name to `AUTH` is then shown the token.
+
+After the first start, set `DATA_THERE=1`, so that a mistyped folder can't begin the numbers again. Stop the server with SIGTERM before you upgrade it, since a new build refuses the log that an old one left in a crash. If it logs that it couldn't save a last snapshot, as earlier releases do when memory is short, start that same build with more memory and stop it again. If you start from an old or partial copy of the folder, the numbers that it lacks are given out again. This release opens an earlier one's folder, but **no earlier release can open a folder that this one has saved,** so keep a copy if you may go back.
 
 ## The protocol
 
@@ -82,7 +84,9 @@ So a `RATE` that has added a rating can't undo a correction by being sent again.
 
 `EXCLUDE` stops an entry from counting, under any rating or draft, until `INCLUDE` undoes that. The reason is `slip`, `ice`, `weed`, `instrument` or `other`. An entry that's already excluded keeps its reason and name, and the reply gives those. `INCLUDE` gets `OK` even if the entry wasn't excluded. Neither changes a receipt, `REGISTER` or `RATINGS`. **Either takes effect again if it's resent after the other.** So if someone may have changed the entry since a reply was lost, look at a report before you resend.
 
-`SITES` lists each site that has an entry or a rating, so a mistyped code shows up there. The counts include excluded entries and replaced ratings, and are all from one instant. The codes are in upper case and in ASCII order, which is `-`, `.`, the digits, the letters and `_`, and a code comes before a longer one that begins with it. **A site is left out if any part of its code is a token in `TOKENS`, ignoring case,** since no reply may show a token. With a short token, that can hide an ordinary site.
+`SITES` lists each site that has an entry or a rating, so a mistyped code shows up there. The counts include excluded entries and replaced ratings, and are all from one instant. The codes are in upper case and in ASCII order, which is `-`, `.`, the digits, the letters and `_`, and a code comes before a longer one that begins with it. **A site is left out if any part of its code is a token in `TOKENS`, ignoring case,** since no reply may show a token.
+
+**One name can be signed in on at most half of the connections that the server has room for,** rounded down, and always on at least one. That goes for office staff too. A further `AUTH` gets `ERR try_again`, and its connection is closed. The name's other connections carry on, and when one ends, its place is free again. There's room for two connections for each MB of the memory limit, or fewer if open files are limited, so with `STET_MEMORY=64M` a name can have 64 of 128.
 
 A client may send several requests at once. With more than a few thousand, it has to read the replies as it sends.
 
@@ -124,7 +128,7 @@ These proofs are about the data in memory, and assume that memory doesn't run ou
 - A site's counts are how many entries and ratings it has.
 - The text that's made from the list begins with the number of sites listed, and has that many more lines.
 
-For both reports and the list of sites, the words on each line are only tested, and so is that the client gets the whole text.
+For both reports and the list of sites, the words on each line are only tested, and so is that the client gets the whole text. So is the estimate of memory, by which either may be refused.
 
 **Connections** (src/talk.stet and src/access.stet):
 
@@ -142,13 +146,16 @@ For both reports and the list of sites, the words on each line are only tested, 
 - That a report or the list of sites is written out whole and right, even if a site changes while it's being sent.
 - That a data folder from before `OVER`, left at a clean stop, opens as it was, and has its sites listed.
 - That a mistyped folder is refused under `DATA_THERE=1`, and that a new build refuses a crash's log.
-- That if the server starts, everyone in `TOKENS` can sign in.
+- That a snapshot, which is saved in rows, is loaded as it was, and that one from a release that saved it whole still opens.
+- That if the server starts, everyone in `TOKENS` can sign in, and that a refusal gives the first bad pair's place and shows no part of any pair.
+- The limit on one name's connections, and that the others can still sign in. These are tested on the built server, as is the next.
+- That near its memory limit the server comes back from a restart, answers or exits with 1, and resets only the connection whose report doesn't fit.
 - Reading `TOKENS` and `OFFICE`, parsing requests, including that two spellings of a rating are identical, and the text of errors, of a rating's receipt and line, and of the replies to `EXCLUDE` and `INCLUDE`.
 - That a listing's pages are written out whole, with as many lines as its count says, and that one that can't be finished ends its connection. The test can't tell a reset from a normal close.
 - The limits on a line's size, on silence and on a slow request, each from both sides.
 - That no token appears in a reply, the log or the saved data, except that one that a client sends as a site's code is saved.
 
-Nothing tests `ERR try_again` in reply to `AUTH`, which only a public address can get, or for a report or a list of sites that's canceled before it's written.
+Nothing tests the `ERR try_again` that a public address gets for too many wrong tokens, or the one for a report or a list of sites that's canceled before it's written.
 
 ## What's checked as it runs
 
@@ -157,8 +164,10 @@ Nothing tests `ERR try_again` in reply to `AUTH`, which only a public address ca
 
 ## Size and speed
 
-All the data is kept in memory. A million measurements at 5,000 sites took about 300 MB, and loaded in under a second. Filing slows as one site's register grows, and 200 tablets took 32 seconds to file 100,000 measurements at a single site. A new rating is compared with all of its site's others, and 500 corrections of the longest one took under 4 seconds. Give the server four times the memory that its data takes. With much less, it may be unable to save a snapshot, which an upgrade needs, and near the limit it answers filings and ratings with `ERR try_again`.
+All the data is kept in memory. A million measurements at 5,000 sites took about 300 MB, and loaded in under a second. Filing slows as one site's register grows, and 200 tablets took 32 seconds to file 100,000 measurements at a single site. A new rating is compared with all of its site's others, and 500 corrections of the longest one took under 4 seconds.
 
-Reports are worked out one at a time, while filing goes on. One of 100,000 entries took 0.15 seconds, or 1 second against a curve of 6,700 points. Allow another 400 bytes of memory for each entry at the largest site, and 100 for each line of a report that's still being sent. If there's too little memory for a report, its connection is reset.
+The memory limit is `STET_MEMORY`, or else the container's or the machine's. Give the server four times the memory that its data takes. Near the limit, it answers filings and ratings with `ERR try_again`. If over about 92% is in use as it starts, or for three seconds while it runs, it logs that memory is too short and exits with 1. Nothing is lost, so start it again with a higher limit.
+
+Reports are worked out one at a time, while filing goes on. One of 100,000 entries took 0.15 seconds, or 1 second against a curve of 6,700 points. Allow another 400 bytes of memory for each entry at the largest site, and 100 for each line of a report that's still being sent, or more if names are long. If there's too little memory for a report or the list of sites, its connection is reset, and the others carry on.
 
 `SITES` takes its turn with the reports. With codes of 64 characters, it took 0.2 seconds for 100,000 sites, and 1.6 for a million, where it held up a filing for at most 0.15 seconds. Allow another 450 bytes of memory for each site.
