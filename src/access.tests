@@ -1,16 +1,15 @@
 // Tokens, and who holds them. What each kind of caller may do is in main.tests.
 import json
 import server/scenarios { checkpoint, count_writes_containing, send_sigterm, start, write_bytes }
-import ./clients { reconnect, send, token_of, with_server }
-import ./main
+import ./clients { ask, before_first_start, reconnect, send, token_of, with_server }
 
 with scenarios
 
 test "no reply, log line or file holds a token, even one that was sent in the wrong place" {
   with_server(() => {
     since = checkpoint()
-    token = token_of("office")
-    expect send("a", "AUTH {token}") == "OK office"
+    token = token_of("olga")
+    expect send("a", "AUTH {token}") == "OK olga"
     expect send("a", "FILE AVON 2026-05-01T10:00:00Z 1 10") == "OK 1 unrated - - -"
     expect send("a", "AUTH {token}") == "ERR unknown_command"
     expect send("b", "AUTH {token}x") == "ERR bad_token"
@@ -30,21 +29,21 @@ test "SITES leaves out a site whose code holds a token, until that token is repl
     code = each(token, token.upper_ascii(), "z.{token}.z")
     expect send("ann", "FILE {code} 2026-05-01T10:00:00Z 1 10") == "OK 1 unrated - - -"
     expect send("ann", "FILE A-0123456789abcdef 2026-05-01T10:00:00Z 1 10") == "OK 1 unrated - - -"
-    expect send("office", "RATE {token_of("office")} 2026-01-01 0:0 1:10") == "OK 1"
-    expect send("office", "SITES") == "OK 1\nA-0123456789ABCDEF 1 0"
-    expect send("office", "REGISTER {code}").starts_with("OK 1\n1 ann ")
+    expect ask("RATE {token_of("olga")} 2026-01-01 0:0 1:10") == "OK 1"
+    expect ask("SITES") == "OK 1\nA-0123456789ABCDEF 1 0"
+    expect ask("REGISTER {code}").starts_with("OK 1\n1 ann ")
     expect not since.was_logged(token) and not since.was_logged(token.upper_ascii())
 
-    start(["TOKENS=office:{token_of("office")}"])
-    expect send("desk", "AUTH {token_of("office")}") == "OK office"
+    start(["TOKENS=olga:{token_of("olga")}", "OFFICE=olga"])
+    expect send("desk", "AUTH {token_of("olga")}") == "OK olga"
     expect send("desk", "SITES") == "OK 2\nA-0123456789ABCDEF 1 0\n{code.upper_ascii()} 1 0"
   })
 }
 
 test "a guess that's close to a token is refused like any other" {
   with_server(() => {
-    token = token_of("office")
-    guess = each("x", "office", token.first_bytes(token.size - 1), token.upper_ascii())
+    token = token_of("olga")
+    guess = each("x", "olga", token.first_bytes(token.size - 1), token.upper_ascii())
     reply = write_bytes("stranger", "AUTH {guess}\n", 1s)
     expect reply.bytes() == "ERR bad_token\n" and reply.is_closed()
   })
@@ -54,7 +53,7 @@ test "a change to OFFICE takes effect at the next start" {
   with_server(() => {
     start(["OFFICE=ann,bo"])
     reconnect()
-    expect send("office", "RATE AVON 2026-01-01 0:0 1:10") == "ERR office_only"
+    expect ask("RATE AVON 2026-01-01 0:0 1:10") == "ERR office_only"
     expect send("ann", "RATE AVON 2026-01-01 0:0 1:10") == "OK 1"
     expect send("bo", "RATINGS AVON").starts_with("OK 1\n")
   })
@@ -63,7 +62,7 @@ test "a change to OFFICE takes effect at the next start" {
 test "a token that's been replaced stops working, and its owner keeps their entries" {
   with_server(() => {
     expect send("ann", "FILE AVON 2026-05-01T10:00:00Z 1 10") == "OK 1 unrated - - -"
-    start(["TOKENS=ann:a-new-token-for-ann,office:{token_of("office")}"])
+    start(["TOKENS=ann:a-new-token-for-ann,olga:{token_of("olga")}", "OFFICE=olga"])
     expect send("old tablet", "AUTH {token_of("ann")}") == "ERR bad_token"
     expect send("new tablet", "AUTH a-new-token-for-ann") == "OK ann"
     expect send("new tablet", "FILE AVON 2026-05-01T10:00:00Z 1 10") == "OK 1 unrated - - -"
@@ -71,7 +70,7 @@ test "a token that's been replaced stops working, and its owner keeps their entr
 }
 
 fn start_with_name(name: Str) {
-  start(["TOKENS={name}:a-token-for-the-newcomer,office:{token_of("office")}"])
+  start(["TOKENS={name}:a-token-for-the-newcomer,olga:{token_of("olga")}", "OFFICE=olga"])
 }
 
 // These are the plain, no-break, thin, narrow no-break and ideographic spaces, and a control
@@ -91,7 +90,7 @@ test "a name of one word can be in any script" {
     start_with_name(name)
     expect send("newcomer", "AUTH a-token-for-the-newcomer") == "OK {name}"
     expect send("newcomer", "FILE AVON 2026-05-01T10:00:00Z 1 10") == "OK 1 unrated - - -"
-    expect send("desk", "AUTH {token_of("office")}") == "OK office"
+    expect send("desk", "AUTH {token_of("olga")}") == "OK olga"
     expect send("desk", "REGISTER AVON")
       == "OK 1\n1 {name} 2026-05-01T10:00:00.000Z 1.000 10.0000 unrated - - -"
   })
@@ -101,17 +100,17 @@ test "a name of one word can be in any script" {
 fn refusal_of(tokens: Str) -> Text? {
   if scenarios.program_is_running() { send_sigterm() }
   since = checkpoint()
-  start(["TOKENS={tokens}"])
+  start(["TOKENS={tokens}", "OFFICE=olga"])
   if since.exit_codes().is_empty() { return none }
 
   expect since.exit_codes() == [2]
   since.log_lines().join("\n") + since.output()
 }
 
-fn as_pairs(token: Str) -> Text { "office:{token_of("office")},ann:{token}" }
+fn as_pairs(token: Str) -> Text { "olga:{token_of("olga")},ann:{token}" }
 
 fn as_json(token: Str) -> Text {
-  json.object().put(token_of("office"), "office").put(token, "ann").finish()
+  json.object().put(token_of("olga"), "olga").put(token, "ann").finish()
 }
 
 test "the server doesn't start with a token that AUTH can't carry, and says where it is and why" {
@@ -133,18 +132,13 @@ const ann_token = "q7Zk3vXw9LmB2nRt5YhC8g"
 // The server mustn't listen, or make its data folder. Returns what it logged.
 fn refusal_at_first_start(tokens: Str) -> Text {
   var message = ""
-  scenarios.run(
-    main.main,
-    autostart: false,
-    settings: ["--listen", "127.0.0.1:8090", "--data", "data", "TOKENS={tokens}", "OFFICE=olga"],
-    () => {
-      since = checkpoint()
-      start([])
-      expect since.exit_codes() == [2] and since.output().is_empty()
-      expect count_writes_containing("") == 0
-      message = since.log_lines().join("\n")
-    },
-  )
+  before_first_start(() => {
+    since = checkpoint()
+    start(["TOKENS={tokens}", "OFFICE=olga"])
+    expect since.exit_codes() == [2] and since.output().is_empty()
+    expect count_writes_containing("") == 0
+    message = since.log_lines().join("\n")
+  })
 
   message
 }
@@ -219,7 +213,7 @@ fn slipped_pair(person: Int, slip: Slip?) -> (Text, Text) {
     :two_words => (name, "{token} {token}")
     :no_comma => (name, "{token};{name}:{token}")
     :unseen_in_token => (name, "{token}\u{1}{token}")
-    :repeated_token => (name, token_of("office"))
+    :repeated_token => (name, token_of("olga"))
     :no_name => ("", token)
     :long_name => ("Z".repeat(256), token)
     :spaced_name => (" {name}", token)
@@ -234,7 +228,7 @@ test "TOKENS lets everyone in, or is refused for its first bad pair and shows no
   for (person, slip) in drawn.filter_map(each => each) { slips[person - 1] = slip }
 
   var pairs = List.filled_by(4, at => slipped_pair(at + 1, slips[at]))
-  pairs.insert(0, ("office", token_of("office")))
+  pairs.insert(0, ("olga", token_of("olga")))
   tokens = if is_json {
     members = pairs.map(((name, token)) => "{json.encode(token)}: {json.encode(name)}")
     "\{{members.join(", ")}}"
@@ -248,7 +242,7 @@ test "TOKENS lets everyone in, or is refused for its first bad pair and shows no
       expect refusal is some(message)
         and message.contains("pair {at + 2} ")
         and message.contains(slip.reason)
-        and not (message.has('Z') or message.has('Q') or message.contains("office"))
+        and not (message.has('Z') or message.has('Q') or message.contains("olga"))
     } else {
       expect refusal is none
       for person in 1..=4 {
@@ -263,13 +257,13 @@ test "TOKENS lets everyone in, or is refused for its first bad pair and shows no
 test "whatever one character does to a pair, a refusal gives that pair's place" {
   set_time_limit(120s)
   (name, token) = (drawn_name(2), drawn_token(2))
-  office = token_of("office")
+  olga = token_of("olga")
   (before, after) = each(
-    ("office:{office},Z", "Z:{token}"),
-    ("office:{office},{name}", token),
-    ("office:{office},{name}:Q", token),
-    (`{"` + office + `":"office","Q`, token + `":"ZZ"}`),
-    (`{"` + office + `":"office","` + token + `":"Z`, `Z"}`),
+    ("olga:{olga},Z", "Z:{token}"),
+    ("olga:{olga},{name}", token),
+    ("olga:{olga},{name}:Q", token),
+    (`{"` + olga + `":"olga","Q`, token + `":"ZZ"}`),
+    (`{"` + olga + `":"olga","` + token + `":"Z`, `Z"}`),
   )
   with_server(() => {
     for code in 1..128 {
@@ -335,7 +329,7 @@ test "whatever a token holds, its owner can sign in if the server starts" (drawn
 // Read as pairs, each of these would have a token where a name belongs.
 test "JSON that a shell has mangled is refused without showing a token" {
   with_server(() => {
-    tokens = each(`'{"qq1": "ann", "qq2": "office"}'`, `{qq1: ann,qq2: office}`, `{"qq1": "ann",`)
+    tokens = each(`'{"qq1": "ann", "qq2": "olga"}'`, `{qq1: ann,qq2: olga}`, `{"qq1": "ann",`)
     expect refusal_of(tokens) is some(message) and not message.contains("qq")
   })
 }
@@ -344,20 +338,20 @@ expect check_tokens(concat(["ann:", [0xff]])) fails
 
 test "every token is known as a site's code, in either form of TOKENS" {
   codes = check_tokens(each(as_pairs("Ann.Has.This.Token"), as_json("Ann.Has.This.Token")))
-  expect codes.is_any_in("ANN.HAS.THIS.TOKEN") and codes.is_any_in("OFFICE-0123456789ABCDEF")
-  expect not codes.is_any_in("ANN") and not codes.is_any_in("OFFICE")
+  expect codes.is_any_in("ANN.HAS.THIS.TOKEN") and codes.is_any_in("OLGA-0123456789ABCDEF")
+  expect not codes.is_any_in("ANN") and not codes.is_any_in("OLGA")
 }
 
 // The server and the library each read TOKENS, so they have to agree on where a token is.
 test "however TOKENS is laid out, it's refused or SITES doesn't show its tokens" {
   with_server(() => {
-    (token, office) = ("Ann.0123456789abcdef", token_of("office"))
+    (token, olga) = ("Ann.0123456789abcdef", token_of("olga"))
     (tokens, is_accepted) = each(
       ("{as_pairs(token)},ann:another-token-for-ann", true),
       ("\n {as_json(token)}\n", true),
       (as_json(token).replace("A", `\u0041`), true),
-      ("office:{office}, ann:{token} ", false),
-      ("office:{office},ann : {token}", false),
+      ("olga:{olga}, ann:{token} ", false),
+      ("olga:{olga},ann : {token}", false),
       (as_pairs("\"{token}\""), false),
       ("\u{feff}{as_json(token)}", false),
       ("{as_json(token)}x", false),
@@ -366,7 +360,7 @@ test "however TOKENS is laid out, it's refused or SITES doesn't show its tokens"
     if is_accepted {
       expect send("tablet", "AUTH {token}") == "OK ann"
       expect send("tablet", "FILE {token} 2026-05-01T10:00:00Z 1 10") == "OK 1 unrated - - -"
-      expect send("desk", "AUTH {office}") == "OK office"
+      expect send("desk", "AUTH {olga}") == "OK olga"
       expect send("desk", "SITES") == "OK 0"
     }
   })

@@ -1,17 +1,17 @@
 // Two people in the office correct each other's ratings, and send them again.
 import server/scenarios
-import ./clients { restart_office, send, with_office }
+import ./clients { restart_each_way, send, with_server }
 
 with scenarios
 
 test "a rating that's sent again doesn't undo its correction, however it's spelled" {
-  with_office(() => {
+  with_server(() => {
     expect send("olga", "RATE TEME 2026-01-01 0:0 1:100") == "OK 1"
     expect send("omar", "RATE TEME 2026-01-01 0:0 1:10") == "OK 2"
     expect send("olga", "RATE TEME 2026-01-01 0:0 1:100") == "ERR replaced"
     expect send("ann", "FILE TEME 2026-05-01T10:00:00Z 0.5 5") == "OK 1 excellent 2 5.0000 0.00%"
 
-    restart_office()
+    restart_each_way()
     expect send("olga", "RATE teme 2026-01-01T01:00:00+01:00 0.0:0 1:100.0") == "ERR replaced"
     expect send("olga", "RATINGS TEME") == """
       OK 2
@@ -22,7 +22,7 @@ test "a rating that's sent again doesn't undo its correction, however it's spell
 }
 
 test "the office can go back on purpose, by naming the rating that's in force at the start" {
-  with_office(() => {
+  with_server(() => {
     first = "RATE TEME 2026-01-01 0:0 1:100"
     second = "RATE TEME 2026-01-01 0:0 1:10"
     expect send("olga", first) == "OK 1"
@@ -43,7 +43,7 @@ test "the office can go back on purpose, by naming the rating that's in force at
 
     expect send("omar", second) == "ERR replaced"
     expect send("omar", "RATE TEME 2026-01-01 0:0 1:90") == "OK 4"
-    restart_office()
+    restart_each_way()
     expect send("olga", "{first} OVER 2") == "ERR not_in_force"
 
     expect send("olga", "RATE TEME 2026-06-01 0:0 1:100") == "OK 5"
@@ -63,7 +63,7 @@ test "the office can go back on purpose, by naming the rating that's in force at
 }
 
 test "there's nothing to take over from at a new site, and a repeat can name any rating" {
-  with_office(() => {
+  with_server(() => {
     rate = "RATE TEME 2026-01-01 0:0 1:100"
     over = each(0, 1, 2, 1 << 56)
     expect send("olga", "{rate} OVER {over}") == "ERR not_in_force"

@@ -1,14 +1,14 @@
 // The office excludes entries, and includes them again.
 import tasks
 import server/scenarios { power_loss, send_sigterm, set_disk_fault, start, wait }
-import ./clients { office_and_field, reconnect, restart_office, send, with_office }
+import ./clients { reconnect, restart_each_way, send, with_server }
 
 with scenarios
 
 const filing = "FILE WYE 2026-07-01T10:00:00Z 1 110"
 
 fn with_one_entry(scene: fn()) {
-  with_office(() => {
+  with_server(() => {
     expect send("ann", filing) == "OK 1 unrated - - -"
     scene()
   })
@@ -17,11 +17,11 @@ fn with_one_entry(scene: fn()) {
 test "an entry keeps its first reason and name until it's included, however the server ended" {
   with_one_entry(() => {
     expect send("olga", "EXCLUDE WYE 1 slip") == "OK slip olga"
-    restart_office()
+    restart_each_way()
     expect send("omar", "EXCLUDE wye 1 other") == "OK slip olga"
 
     for _ in 0..2 { expect send("omar", "INCLUDE WYE 1") == "OK" }
-    restart_office()
+    restart_each_way()
     expect send("omar", "EXCLUDE WYE 1 instrument") == "OK instrument omar"
   })
 }
@@ -101,7 +101,7 @@ test "whatever fails, an EXCLUDE or INCLUDE that was confirmed or reported is ke
       ([excluded == "OK ice olga", included == "OK"], reported)
     })
 
-    reconnect(office_and_field)
+    reconnect()
     kept = read_exclusions("olga") else panic("the faults are over")
     for at in 0..2 {
       is_promised = is_confirmed[at] or (seen is some(shown) and shown[at] == after[at])
@@ -110,7 +110,7 @@ test "whatever fails, an EXCLUDE or INCLUDE that was confirmed or reported is ke
 
     power_loss()
     start([])
-    reconnect(office_and_field)
+    reconnect()
     expect read_exclusions("olga") == kept
   })
 }

@@ -1,7 +1,7 @@
 // Numbers stay gapless, and are never reused, through crashes, power failures and a bad disk.
 import tasks
 import server/scenarios { power_loss, send_sigterm, set_disk_fault, start, wait, write_bytes }
-import ./clients { reconnect, send, with_server }
+import ./clients { ask, reconnect, send, with_server }
 
 // All that clients have sent and been told, so that a rule can be checked at every step.
 shared port Witness = Record { note_sent, note_number, note_register, is_gapless }
@@ -51,7 +51,7 @@ fn file(hydrographer: Str, site: Str, discharge: Int) -> Bool {
 // Returns how many entries arrived.
 fn pull(site: Str) -> Size {
   var numbers = List<Int>()
-  for line in send("office", "REGISTER {site}").lines() {
+  for line in ask("REGISTER {site}").lines() {
     [number, _, _, _, discharge, _, _, _, _] = line.words().list() else continue
     numbers.push(number.to_int() else panic("an entry has a number"))
     whole = discharge.trim_suffix(".0000").to_int() else panic("an entry has a discharge")
@@ -133,20 +133,20 @@ test "a listing that can't be finished is cut off, with no error among its lines
   with_server(() => {
     filings = List.filled_by(3_000, i => "FILE AVON 2026-05-01T10:00:00Z 1 {i + 1}")
     _ = send("ann", filings.join("\n"))
-    whole = send("office", "REGISTER AVON")
+    whole = ask("REGISTER AVON")
 
     // A slow filing holds the listing back until the office has stopped reading. The server then
     // waits to send, with most of the pages still to be looked up.
     set_disk_fault(:slow(1s))
     requests = "FILE TAY 2026-05-01T10:00:00Z 1 1\nREGISTER AVON\n"
-    expect write_bytes("office", requests, 10ms).bytes().is_empty()
+    expect write_bytes("olga", requests, 10ms).bytes().is_empty()
     wait(10s)
 
     // Nothing can be looked up while a filing may or may not have been saved.
     set_disk_fault(:error)
     expect send("bo", "FILE AVON 2026-05-01T11:00:00Z 1 1") == "ERR try_again"
 
-    reply = write_bytes("office", "", 30s)
+    reply = write_bytes("olga", "", 30s)
     listed = reply.bytes().utf8_lossy().trim_prefix("OK 1 unrated - - -\n")
     expect listed.starts_with("OK 3000\n1 ann ") and listed.size < whole.size
     expect whole.starts_with(listed)
@@ -158,11 +158,11 @@ test "a listing that can't be begun gets an error, and the connection stays open
   with_server(() => {
     set_disk_fault(:error)
     expect send("bo", "FILE AVON 2026-05-01T11:00:00Z 1 1") == "ERR try_again"
-    expect send("office", "REGISTER AVON") == "ERR try_again"
+    expect ask("REGISTER AVON") == "ERR try_again"
 
     set_disk_fault(:ok)
     wait(1m)
     expect send("bo", "FILE AVON 2026-05-01T11:00:00Z 1 1") == "OK 1 unrated - - -"
-    expect send("office", "REGISTER AVON").starts_with("OK 1\n1 bo ")
+    expect ask("REGISTER AVON").starts_with("OK 1\n1 bo ")
   })
 }

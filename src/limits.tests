@@ -1,6 +1,6 @@
 // Each limit on a connection, from just inside it and from just outside.
 import server/scenarios { wait, write_bytes }
-import ./clients { send, token_of, with_server }
+import ./clients { ask, send, token_of, with_server }
 
 with scenarios
 
@@ -50,7 +50,7 @@ test "a request that takes over two minutes ends its connection, and isn't run" 
     (connection, words) = each(("ann", filing), ("stranger", "AUTH {token_of("bo")}"))
     trickle(connection, words, 122s)
     expect is_closed(connection)
-    expect send("office", "REGISTER AVON") == "OK 0"
+    expect ask("REGISTER AVON") == "OK 0"
   })
 }
 
@@ -71,6 +71,6 @@ test "a request may be 64 KiB long" {
   with_server(() => {
     expect send("ann", filing.pad_end(65_536)) == "OK 1 unrated - - -"
     expect_too_long("bo", filing.pad_end(65_537))
-    expect send("office", "REGISTER AVON 1") == "OK 0"
+    expect ask("REGISTER AVON 1") == "OK 0"
   })
 }

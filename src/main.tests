@@ -1,9 +1,9 @@
 // The protocol, as clients see it. Simultaneous clients are in races.tests.
 import tasks
 import server/scenarios {
-  checkpoint, close, kill, power_loss, send_sigterm, start, start_build, wait, write_bytes,
+  checkpoint, close, kill, send_sigterm, start, start_build, wait, write_bytes,
 }
-import ./clients { reconnect, send, with_server }
+import ./clients { ask, reconnect, restart_each_way, send, with_server }
 
 with scenarios
 
@@ -19,14 +19,7 @@ test "each site has its own numbers, and a rejected filing takes none" {
 test "numbering carries on however the server ended" {
   with_server(() => {
     expect send("ann", "FILE AVON 2026-05-01T10:00:00Z 1 10") == "OK 1 unrated - - -"
-    match each(0..3) {
-      0 => send_sigterm()
-      1 => kill()
-      else => power_loss()
-    }
-
-    start([])
-    reconnect()
+    restart_each_way()
     expect send("ann", "FILE AVON 2026-05-01T11:00:00Z 1 10") == "OK 2 unrated - - -"
   })
 }
@@ -48,18 +41,18 @@ test "a line that's too long is rejected" {
 
 test "the register lists a site's measurements in the order of their numbers" {
   with_server(() => {
-    expect send("office", "REGISTER AVON") == "OK 0"
+    expect ask("REGISTER AVON") == "OK 0"
     expect send("ann", "FILE AVON 2026-05-01T12:00:00+02:00 1.5 10") == "OK 1 unrated - - -"
     expect send("ann", "FILE AVON 2026-04-01T10:00:00Z -0.02 0.0005") == "OK 2 unrated - - -"
 
-    expect send("office", "REGISTER AVON") == """
+    expect ask("REGISTER AVON") == """
       OK 2
       1 ann 2026-05-01T10:00:00.000Z 1.500 10.0000 unrated - - -
       2 ann 2026-04-01T10:00:00.000Z -0.020 0.0005 unrated - - -
       """
-    expect send("office", "REGISTER AVON 1")
+    expect ask("REGISTER AVON 1")
       == "OK 1\n2 ann 2026-04-01T10:00:00.000Z -0.020 0.0005 unrated - - -"
-    expect send("office", "REGISTER AVON {each(2, 3)}") == "OK 0"
+    expect ask("REGISTER AVON {each(2, 3)}") == "OK 0"
   })
 }
 
@@ -69,7 +62,7 @@ test "a register of several pages is listed whole" {
     expect send("ann", filings.join("\n")).lines().size == 600
 
     for after in [0, 88, 343, 344] {
-      lines = send("office", "REGISTER AVON {after}").lines()
+      lines = ask("REGISTER AVON {after}").lines()
       expect lines[0] == "OK {600 - after}" and lines.size == 601 - after
       for at in 1..lines.size {
         expect lines[at].starts_with(
@@ -82,8 +75,8 @@ test "a register of several pages is listed whole" {
 
 test "a filing is graded by the rating in force when it was taken, and keeps its grade" {
   with_server(() => {
-    expect send("office", "RATE AVON 2026-01-01 0:0 1:10 2:50") == "OK 1"
-    expect send("office", "RATE AVON 2026-06-01 0:0 2:24") == "OK 2"
+    expect ask("RATE AVON 2026-01-01 0:0 1:10 2:50") == "OK 1"
+    expect ask("RATE AVON 2026-06-01 0:0 2:24") == "OK 2"
     expect send("ann", "FILE AVON 2026-06-01T00:00:00Z 1 11.4") == "OK 1 good 2 12.0000 -5.00%"
     expect send("ann", "FILE AVON 2026-05-31T23:59:59Z 1 11.4") == "OK 2 poor 1 10.0000 14.00%"
     expect send("ann", "FILE AVON 2025-12-31T23:59:59Z 1 11.4") == "OK 3 unrated - - -"
@@ -91,16 +84,16 @@ test "a filing is graded by the rating in force when it was taken, and keeps its
     expect send("ann", "FILE AVON 2026-08-01T00:00:00Z 0 0.1") == "OK 5 poor 2 0.0000 -"
     expect send("ann", "FILE TAY 2026-07-01T00:00:00Z 1 12") == "OK 1 unrated - - -"
 
-    register = send("office", "REGISTER AVON")
+    register = ask("REGISTER AVON")
     expect register.lines()[1]
       == "1 ann 2026-06-01T00:00:00.000Z 1.000 11.4000 good 2 12.0000 -5.00%"
 
     // This corrects rating 2, for later filings only.
-    expect send("office", "RATE AVON 2026-06-01 0:0 2:22.8") == "OK 3"
+    expect ask("RATE AVON 2026-06-01 0:0 2:22.8") == "OK 3"
     send_sigterm()
     start([])
     reconnect()
-    expect send("office", "REGISTER AVON") == register
+    expect ask("REGISTER AVON") == register
     expect send("ann", "FILE AVON 2026-06-02T00:00:00Z 1 11.4") == "OK 6 excellent 3 11.4000 0.00%"
   })
 }
@@ -111,7 +104,7 @@ test "nothing is run for a client that hasn't signed in" {
     reply = write_bytes("stranger", "{first_line}\nFILE AVON 2026-05-01T10:00:00Z 1 10\n", 1s)
     expect reply.bytes() == "ERR {error}\n"
     expect reply.is_closed()
-    expect send("office", "REGISTER AVON") == "OK 0"
+    expect ask("REGISTER AVON") == "OK 0"
   })
 }
 
@@ -120,9 +113,9 @@ test "only the office can add a rating or read, and anyone can file" {
     expect send("ann", "RATE AVON 2026-01-01 0:0 1:10") == "ERR office_only"
     expect send("ann", "REGISTER AVON") == "ERR office_only"
     expect send("ann", "RATINGS AVON") == "ERR office_only"
-    expect send("office", "RATINGS AVON") == "OK 0"
+    expect ask("RATINGS AVON") == "OK 0"
     expect send("ann", "FILE AVON 2026-05-01T10:00:00Z 1 10") == "OK 1 unrated - - -"
-    expect send("office", "FILE AVON 2026-05-01T11:00:00Z 1 10") == "OK 2 unrated - - -"
+    expect ask("FILE AVON 2026-05-01T11:00:00Z 1 10") == "OK 2 unrated - - -"
   })
 }
 
@@ -130,7 +123,13 @@ test "the server doesn't start with staff that are set up wrongly" {
   with_server(() => {
     send_sigterm()
     since = checkpoint()
-    start([each("OFFICE=nobody", "OFFICE=", "TOKENS=office:0123456789abcdef,a b:fedcba9876543210")])
+    start([
+      each(
+        "OFFICE=nobody",
+        "OFFICE=",
+        "TOKENS=olga:0123456789abcdef,omar:123456789abcdef0,a b:fedcba9876543210",
+      ),
+    ])
     expect since.exit_codes() == [2]
   })
 }
@@ -138,7 +137,7 @@ test "the server doesn't start with staff that are set up wrongly" {
 test "a measurement that's sent again gets its first reply, even after a new rating and a crash" {
   with_server(() => {
     expect send("ann", "FILE AVON 2026-05-01T10:00:00Z 1 10") == "OK 1 unrated - - -"
-    expect send("office", "RATE AVON 2026-01-01 0:0 1:10") == "OK 1"
+    expect ask("RATE AVON 2026-01-01 0:0 1:10") == "OK 1"
     kill()
     start([])
     reconnect()
@@ -152,20 +151,20 @@ test "a measurement that's sent again gets its first reply, even after a new rat
 
 test "a rating that's sent again keeps its number, unless another has replaced it" {
   with_server(() => {
-    expect send("office", "RATE AVON 2026-01-01 0:0 1:10") == "OK 1"
-    expect send("office", "RATE AVON 2026-06-01 0:0 1:10") == "OK 2"
-    expect send("office", "RATE AVON 2026-01-01 0:0 1:10") == "OK 1"
-    expect send("office", "RATE AVON 2026-01-01 0:0 1:11") == "OK 3"
-    expect send("office", "RATE AVON 2026-01-01 0:0 1:10") == "ERR replaced"
-    expect send("office", "RATE AVON 2026-01-01 0:0 1:10 OVER 3") == "OK 4"
+    expect ask("RATE AVON 2026-01-01 0:0 1:10") == "OK 1"
+    expect ask("RATE AVON 2026-06-01 0:0 1:10") == "OK 2"
+    expect ask("RATE AVON 2026-01-01 0:0 1:10") == "OK 1"
+    expect ask("RATE AVON 2026-01-01 0:0 1:11") == "OK 3"
+    expect ask("RATE AVON 2026-01-01 0:0 1:10") == "ERR replaced"
+    expect ask("RATE AVON 2026-01-01 0:0 1:10 OVER 3") == "OK 4"
   })
 }
 
 test "the office can see the ratings that a register names" {
   with_server(() => {
-    expect send("office", "RATE AVON 2026-06-01 -0.1:0 1:10 2:50.5") == "OK 1"
-    expect send("office", "RATE AVON 2026-01-01T00:00:00+13:00 0:0 1:9") == "OK 2"
-    expect send("office", "RATINGS avon") == """
+    expect ask("RATE AVON 2026-06-01 -0.1:0 1:10 2:50.5") == "OK 1"
+    expect ask("RATE AVON 2026-01-01T00:00:00+13:00 0:0 1:9") == "OK 2"
+    expect ask("RATINGS avon") == """
       OK 2
       1 2026-06-01T00:00:00.000Z -0.100:0.0000 1.000:10.0000 2.000:50.5000
       2 2025-12-31T11:00:00.000Z 0.000:0.0000 1.000:9.0000
@@ -181,7 +180,7 @@ test "a register that grows while it's being listed has as many lines as its cou
       () => send("ann", filings[1_500..].join("\n")),
       () => {
         wait(20ms)
-        send("office", "REGISTER AVON")
+        ask("REGISTER AVON")
       },
     )
 
@@ -197,13 +196,13 @@ test "a filing that's cut off partway through its discharge isn't entered" {
     _ = write_bytes("ann", "FILE AVON 2026-05-01T10:00:00Z 1 12", 1s)
     close("ann")
     wait(1s)
-    expect send("office", "REGISTER AVON") == "OK 0"
+    expect ask("REGISTER AVON") == "OK 0"
   })
 }
 
 test "the earliest, latest and finest times are graded, saved and recognized as repeats" {
   with_server(() => {
-    expect send("office", "RATE AVON 2026-01-01T00:00:00.000002Z 0:0 1:10") == "OK 1"
+    expect ask("RATE AVON 2026-01-01T00:00:00.000002Z 0:0 1:10") == "OK 1"
     cases = [
       ("0000-01-01T00:00:00.000Z", "1 unrated - - -"),
       ("2026-01-01T00:00:00.000001Z", "2 unrated - - -"),
@@ -218,7 +217,7 @@ test "the earliest, latest and finest times are graded, saved and recognized as 
     if each(false, true) { send_sigterm() } else { kill() }
     start([])
     reconnect()
-    register = send("office", "REGISTER AVON")
+    register = ask("REGISTER AVON")
     for (taken_at, receipt) in cases {
       expect register.contains(" ann {taken_at} ")
       expect send("ann", "FILE AVON {taken_at} 1 10") == "OK {receipt}"

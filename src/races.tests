@@ -2,7 +2,7 @@
 import concurrency_check { Call, Timing }
 import tasks
 import server/scenarios
-import ./clients { send, with_office, with_server, with_staff }
+import ./clients { send, with_server }
 
 with scenarios
 
@@ -207,7 +207,7 @@ test "two tablets file at one site while the office adds a rating and reads" {
     simulate(only: [], () => expect_some_order_explains([
       ("ann", filings_by("ann", [(:avon, 2, :low), (:avon, 3, :high)])),
       ("bo", filings_by("bo", [(:avon, 2, :high), (:avon, 1, :low)])),
-      ("office", [:rate(FlatRating { river: :avon, day: 2, flow: :low }, none), :pull(:avon)]),
+      ("olga", [:rate(FlatRating { river: :avon, day: 2, flow: :low }, none), :pull(:avon)]),
     ]))
   })
 }
@@ -223,13 +223,13 @@ test "any requests that are made at once get replies that some order explains" (
     expect_some_order_explains([
       ("ann", filings_by("ann", by_ann)),
       ("bo", filings_by("bo", by_bo)),
-      ("office", by_office),
+      ("olga", by_office),
     ])
   })
 }
 
 test "two people correct one rating at once, with or without OVER, while a tablet files" {
-  with_staff(["olga", "omar", "ann"], office: "olga,omar", () => {
+  with_server(() => {
     slip = FlatRating { river: :avon, day: 1, flow: :low }
     correction = FlatRating { ..slip, flow: :high }
     over: Over? = each(none, 1, 2)
@@ -242,7 +242,7 @@ test "two people correct one rating at once, with or without OVER, while a table
 }
 
 test "two people exclude one entry at once, and read reports while a tablet files" {
-  with_office(() => {
+  with_server(() => {
     rating = FlatRating { river: :avon, day: 1, flow: :low }
     draft = FlatRating { river: :avon, day: 2, flow: :high }
     simulate(only: [], () => expect_some_order_explains([
@@ -276,7 +276,7 @@ test "any reports, ratings, exclusions and filings at once get replies that some
   by_olga: [(Day, Flow, Number, Bool); 3],
   by_omar: [(Day, Flow, Number, Bool); 3],
 ) {
-  with_office(() => expect_some_order_explains([
+  with_server(() => expect_some_order_explains([
     ("ann", filings_by("ann", by_ann.map(((day, flow)) => (River.avon, day, flow)))),
     ("olga", office_steps("olga", by_olga)),
     ("omar", office_steps("omar", by_omar)),
@@ -288,7 +288,7 @@ test "any lists of the sites, ratings and filings at once get replies that some 
   by_bo: [(River, Day, Flow); 4],
   ratings: [(FlatRating, Over?); 3],
 ) {
-  with_office(() => expect_some_order_explains([
+  with_server(() => expect_some_order_explains([
     ("ann", filings_by("ann", by_ann)),
     ("bo", filings_by("bo", by_bo)),
     ("olga", ratings.flat_map(((rating, over)) => [Step.rate(rating, over), :list_sites])),

@@ -2,7 +2,7 @@
 // measurements are in faults.tests.
 import tasks
 import server/scenarios { power_loss, send_sigterm, set_disk_fault, start, wait }
-import ./clients { reconnect, send, with_server }
+import ./clients { ask, reconnect, send, with_server }
 
 with scenarios
 
@@ -22,7 +22,7 @@ fn Revision.line(self) -> Text {
 
 // Returns the line that the reply promises for RATINGS, or none if the rating wasn't confirmed.
 fn rate(revision: Revision) -> Text? {
-  reply = send("office", "RATE AVON {revision.start} 0:{revision.level} 2:{revision.level}")
+  reply = ask("RATE AVON {revision.start} 0:{revision.level} 2:{revision.level}")
   if not reply.starts_with("OK") { return none }
 
   expect reply == "OK {revision.number()}"
@@ -39,7 +39,7 @@ fn file(hydrographer: Str, day: Int) -> Text? {
 
 // Returns the listing's lines, or none of them if it wasn't sent.
 fn pull(listing: Str) -> List<Text> {
-  lines = send("office", "{listing} AVON").lines()
+  lines = ask("{listing} AVON").lines()
   if lines.first() != "OK {lines.size - 1}" { return [] }
   lines[1..].map(line => Text(line))
 }
@@ -107,7 +107,7 @@ test "whatever fails, a confirmed rating is kept and used, and no grade changes"
     power_loss()
     start([])
     reconnect()
-    expect send("office", "RATE AVON 2026-03-01 0:104 2:104") == "ERR replaced"
+    expect ask("RATE AVON 2026-03-01 0:104 2:104") == "ERR replaced"
     expect expect_kept(promised).size == 3 + 6
   })
 }
@@ -116,7 +116,7 @@ test "a rating that can't be saved takes no number, and grades nothing" {
   with_server(() => {
     expect rate(:first) is not none
     set_disk_fault(:full)
-    expect send("office", "RATE AVON 2026-04-01 0:1 2:1") == "ERR try_again"
+    expect ask("RATE AVON 2026-04-01 0:1 2:1") == "ERR try_again"
 
     set_disk_fault(:ok)
     wait(1m)

@@ -1,20 +1,18 @@
 // The office sees how a site's entries fit a rating, or a draft of one.
 import time
 import server/scenarios { set_disk_fault, wait, write_bytes }
-import ./clients { restart_office, send, with_office }
+import ./clients { ask, restart_each_way, send, with_server }
 
 with scenarios
 
 const mistyped = "FILE WYE 2026-07-01T10:00:00Z 1 110"
 const draft = "WYE 2026-04-01 0:0 1:11 2:33 3:55"
 
-fn ask(request: Str) -> Text { send("olga", request) }
-
 fn first_line(request: Str) -> Text { ask(request).cut('\n').0 }
 
 // The site has one rating and seven entries, of which the fourth is mistyped.
 fn with_wye(scene: fn()) {
-  with_office(() => {
+  with_server(() => {
     expect ask("RATE WYE 2026-01-01 0:0 1:10 2:30") == "OK 1"
     expect ask("FIT WYE 1") == "OK 0 0 - - 0"
     filings = [
@@ -91,7 +89,7 @@ test "a draft is tried, added and corrected, and no grade in the register change
     expect ask("FIT WYE 2") == "ERR not_found"
 
     expect ask("RATE {draft}") == "OK 2"
-    restart_office()
+    restart_each_way()
     expect ask("FIT WYE 2") == draft_report(2, "slip olga")
     expect ask("FIT WYE 1") == """
       OK 1 1 -1.00% 1.00% -1
@@ -107,7 +105,7 @@ test "a draft is tried, added and corrected, and no grade in the register change
     expect ask("TRY {draft}") == draft_report(3, "slip olga")
 
     for _ in 0..2 { expect send("omar", "INCLUDE WYE 4") == "OK" }
-    restart_office()
+    restart_each_way()
     expect first_line("FIT WYE 2") == "OK 5 5 179.77% 180.59% -1"
     expect send("omar", "EXCLUDE WYE 4 instrument") == "OK instrument omar"
     expect ask("RATE WYE 2026-04-01 0:0 3:60 OVER 2") == "OK 3"
@@ -117,7 +115,7 @@ test "a draft is tried, added and corrected, and no grade in the register change
 }
 
 test "a draft can be tried at a site that nobody has used, and adds nothing there" {
-  with_office(() => {
+  with_server(() => {
     expect ask("TRY LUGG 2026-01-01 0:0 1:1") == "OK 0 0 - - 0"
     expect ask("FIT LUGG 1") == "ERR not_found"
     expect ask("RATE LUGG 2026-01-01 0:0 1:2") == "OK 1"
@@ -145,7 +143,7 @@ test "an error changes nothing, and leaves the connection open" {
 }
 
 test "where no flow is expected, none counts as 0.00%, and any other doesn't count" {
-  with_office(() => {
+  with_server(() => {
     expect ask("RATE LUGG 2026-01-01 0:0 0.2:0 1.2:10") == "OK 1"
     for at, measured in ["1.2 10", "0.1 0", "1.2 9.9999", "0.1 0.05"] {
       expect send("ann", "FILE LUGG 2026-05-0{at + 1}T10:00:00Z {measured}").starts_with("OK ")
@@ -162,7 +160,7 @@ fn usk_time(number: Int) -> Moment {
 }
 
 fn with_usk(scene: fn()) {
-  with_office(() => {
+  with_server(() => {
     expect ask("RATE USK 2026-01-01 0:0 1:10") == "OK 1"
     _ = send("ann", List.filled_by(3_000, at => "FILE USK {usk_time(at + 1)} 1 10.3").join("\n"))
     scene()

@@ -1,13 +1,11 @@
 // The office lists the sites. Codes that hold a token are in access.tests.
 import server/scenarios { set_disk_fault, wait, write_bytes }
-import ./clients { restart_office, send, with_office }
+import ./clients { ask, restart_each_way, send, with_server }
 
 with scenarios
 
 const by_ann = "FILE AVON 2026-05-01T10:00:00Z 1 10"
 const after_correction = "OK 2\nAV0N 1 0\nAVON 2 2"
-
-fn ask(request: Str) -> Text { send("olga", request) }
 
 // Bo mistypes the code of his second measurement.
 fn rate_and_file() {
@@ -24,7 +22,7 @@ fn resend_exclude_and_correct() {
 }
 
 fn with_avon(scene: fn()) {
-  with_office(() => {
+  with_server(() => {
     rate_and_file()
     resend_exclude_and_correct()
     scene()
@@ -32,7 +30,7 @@ fn with_avon(scene: fn()) {
 }
 
 test "each site is listed with its counts, which include excluded entries and replaced ratings" {
-  with_office(() => {
+  with_server(() => {
     expect ask("SITES") == "OK 0"
     rate_and_file()
     expect ask("SITES") == "OK 2\nAV0N 1 0\nAVON 2 1"
@@ -91,7 +89,7 @@ fn with_nine_sites(scene: fn()) {
 test "the sites are in ASCII order of code, however the server was restarted" {
   with_nine_sites(() => {
     expect ask("SITES") == "OK 9\n{nine_sites}"
-    restart_office()
+    restart_each_way()
     expect ask("SITES") == "OK 9\n{nine_sites}"
   })
 }
@@ -111,7 +109,7 @@ test "a long list is in order from end to end" {
 }
 
 test "a long list shows the sites as it began, whatever is filed or rated while it's being sent" {
-  with_office(() => {
+  with_server(() => {
     prefix = "S".repeat(60)
     lines = file_at_3000_sites(prefix)
 

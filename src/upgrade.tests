@@ -1,14 +1,13 @@
 // A data folder that an earlier release left still opens.
 import codec
-import server/scenarios { close, kill, send_sigterm, start }
-import ./clients { send, token_of }
-import ./main
+import server/scenarios { kill, send_sigterm, start }
+import ./clients { ask, before_first_start, reconnect, send, sign_everyone_in }
 
 with scenarios
 
 // The snapshot from a clean stop of the last release without OVER, in hex. Its third rating is the
 // first one sent again, which that release added.
-const snapshot = """
+const snapshot_before_over = """
   0a0a0a0a0a0a0a0a0a0a0a0a0a0a0a0a0a0a0a0a0a0a0a0a0a0a0a0a0a0a0a0a0a0a0a0a0a0a0a0a0a0a0a0a0a0a3335
   3534343436363034202332203239360a0a323735393934353038322030205381bdbd624454454d4582a85cdd97a20329
   57766b8d8fc22f150283cd84f2a972d2001950c3c0a36d01847712116034727ee919f4011e00689c25634e061950c343
@@ -19,7 +18,7 @@ const snapshot = """
   """
 
 // The same from the last release that saved its state whole. It has two sites, and an exclusion.
-const last_whole_snapshot = """
+const snapshot_before_rows = """
   0a0a0a0a0a0a0a0a0a0a0a0a0a0a0a0a0a0a0a0a0a0a0a0a0a0a0a0a0a0a0a0a0a0a0a0a0a0a0a0a0a0a0a0a0a0a3431
   3734393832393734202332203331350a0a323035393039373936332030205381bdbd644454454d4583a85cb985dd97a2
   032957766b8d8fc22f150183cd84f2a972d2001950c3c0a36d01847712116034727ee919f4011e00689c25634e061950
@@ -29,87 +28,74 @@ const last_whole_snapshot = """
   06191027446f6c676160600a0a323138343231333439362031200a
   """
 
-fn with_old_folder(scene: fn()) { with_folder(snapshot, scene) }
-
-fn with_folder(hex: Str, scene: fn()) {
-  saved = codec.from_hex(hex.replace("\n", "")) else panic("that's hex")
+// Starts the server on a folder that was stopped cleanly with that snapshot, and signs everyone in.
+fn with_folder(snapshot: Str, scene: fn()) {
+  saved = codec.from_hex(snapshot.replace("\n", "")) else panic("that's hex")
   emptied = "\n{"-".repeat(62)}\n"
-  scenarios.run(
-    main.main,
-    settings: [
-      "--listen",
-      "127.0.0.1:8090",
-      "--data",
-      "data",
-      "DATA_THERE=1",
-      "TOKENS=ann:{token_of("ann")}",
-      "OFFICE=ann",
-    ],
-    files: [("data/state_machine.0", emptied.bytes), ("data/state_machine.1", saved[..])],
-    scene,
-  )
+  files = [("data/state_machine.0", emptied.bytes), ("data/state_machine.1", saved[..])]
+  before_first_start(files, () => {
+    start(["DATA_THERE=1"])
+    sign_everyone_in()
+    scene()
+  })
 }
 
-test "an old folder keeps every rating, number and grade, even where a resent rating was added" {
-  with_old_folder(() => {
-    expect send("ann", "AUTH {token_of("ann")}") == "OK ann"
-    expect send("ann", "RATINGS TEME") == """
+test "a folder from before OVER keeps every rating, number and grade, even a resent rating" {
+  with_folder(snapshot_before_over, () => {
+    expect ask("RATINGS TEME") == """
       OK 3
       1 2026-01-01T00:00:00.000Z 0.000:0.0000 1.000:100.0000
       2 2026-01-01T00:00:00.000Z 0.000:0.0000 1.000:10.0000
       3 2026-01-01T00:00:00.000Z 0.000:0.0000 1.000:100.0000
       """
-    expect send("ann", "REGISTER TEME") == """
+    expect ask("REGISTER TEME") == """
       OK 2
       1 ann 2026-04-01T10:00:00.000Z 0.500 5.0000 excellent 2 5.0000 0.00%
       2 ann 2026-05-01T10:00:00.000Z 0.500 5.0000 poor 3 50.0000 -90.00%
       """
 
     // The slip is still in force, until the office goes back to its correction.
-    expect send("ann", "RATE TEME 2026-01-01 0:0 1:100") == "OK 3"
-    expect send("ann", "RATE TEME 2026-01-01 0:0 1:10") == "ERR replaced"
-    expect send("ann", "RATE TEME 2026-01-01 0:0 1:10 OVER 3") == "OK 4"
+    expect ask("RATE TEME 2026-01-01 0:0 1:100") == "OK 3"
+    expect ask("RATE TEME 2026-01-01 0:0 1:10") == "ERR replaced"
+    expect ask("RATE TEME 2026-01-01 0:0 1:10 OVER 3") == "OK 4"
     expect send("ann", "FILE TEME 2026-06-01T10:00:00Z 0.5 5") == "OK 3 excellent 4 5.0000 0.00%"
   })
 }
 
-test "an old folder has no exclusions, and its entries can be reported on and excluded" {
-  with_old_folder(() => {
-    expect send("ann", "AUTH {token_of("ann")}") == "OK ann"
-    expect send("ann", "FIT TEME 1") == "OK 0 0 - - 0"
-    expect send("ann", "EXCLUDE TEME 2 slip") == "OK slip ann"
-    expect send("ann", "FIT TEME 3") == """
+test "a folder from before OVER has no exclusions, and its entries can be reported and excluded" {
+  with_folder(snapshot_before_over, () => {
+    expect ask("FIT TEME 1") == "OK 0 0 - - 0"
+    expect ask("EXCLUDE TEME 2 slip") == "OK slip olga"
+    expect ask("FIT TEME 3") == """
       OK 2 1 -90.00% 90.00% -1
       1 ann 2026-04-01T10:00:00.000Z 0.500 5.0000 poor 3 50.0000 -90.00% - -
-      2 ann 2026-05-01T10:00:00.000Z 0.500 5.0000 poor 3 50.0000 -90.00% slip ann
+      2 ann 2026-05-01T10:00:00.000Z 0.500 5.0000 poor 3 50.0000 -90.00% slip olga
       """
   })
 }
 
-test "an old folder's sites are listed like any others" {
-  with_old_folder(() => {
-    expect send("ann", "AUTH {token_of("ann")}") == "OK ann"
-    expect send("ann", "SITES") == "OK 1\nTEME 2 3"
+test "a folder from before OVER has its sites listed like any others" {
+  with_folder(snapshot_before_over, () => {
+    expect ask("SITES") == "OK 1\nTEME 2 3"
     expect send("ann", "FILE TAY 2026-06-01T10:00:00Z 0.5 5") == "OK 1 unrated - - -"
-    expect send("ann", "SITES") == "OK 2\nTAY 1 0\nTEME 2 3"
+    expect ask("SITES") == "OK 2\nTAY 1 0\nTEME 2 3"
   })
 }
 
 test "a state that was saved whole keeps its exclusions, and lasts once it's been saved in rows" {
-  with_folder(last_whole_snapshot, () => {
+  with_folder(snapshot_before_rows, () => {
     for _ in 0..2 {
-      expect send("ann", "AUTH {token_of("ann")}") == "OK ann"
       expect send("ann", "FILE TAY 2026-06-01T10:00:00Z 0.5 5") == "OK 2 unrated - - -"
-      expect send("ann", "SITES") == "OK 2\nTAY 2 0\nTEME 2 1"
-      expect send("ann", "FIT TEME 1") == """
+      expect ask("SITES") == "OK 2\nTAY 2 0\nTEME 2 1"
+      expect ask("FIT TEME 1") == """
         OK 2 1 0.00% 0.00% 0
         1 olga 2026-04-01T10:00:00.000Z 0.500 5.0000 excellent 1 5.0000 0.00% - -
         2 olga 2026-05-01T10:00:00.000Z 0.500 6.0000 poor 1 5.0000 20.00% weed olga
         """
 
       if each(true, false) { send_sigterm() } else { kill() }
-      close("ann")
       start([])
+      reconnect()
     }
   })
 }
