@@ -1,5 +1,7 @@
 // Helpers for tests that run the real main on a simulated network, disk and clock.
-import server/scenarios { close, kill, power_loss, send_sigterm, start, write_bytes }
+import server/scenarios {
+  close, kill, power_loss, send_sigterm, set_disk_fault, start, wait, write_bytes,
+}
 import ./main
 
 // Olga and Omar are office staff, and Ann and Bo aren't.
@@ -61,3 +63,22 @@ pub fn send(connection: Str, request: Str) -> Text {
 
 // Sends a request from the office, on Olga's connection.
 pub fn ask(request: Str) -> Text { send("olga", request) }
+
+// Olga sends a request, and stops reading. A slow filing at LUGG goes first, and holds the reply
+// back until she has. If the reply is long, the server is left waiting to send most of it.
+pub fn ask_without_reading(request: Str) {
+  set_disk_fault(:slow(1s))
+  requests = "FILE LUGG 2026-05-01T10:00:00Z 1 1\n{request}\n"
+  expect write_bytes("olga", requests, 10ms).bytes().is_empty()
+  wait(10s)
+  set_disk_fault(:ok)
+}
+
+// Returns the reply that was held back, and whether the server then closed the connection.
+pub fn resume_reading() -> (Text, Bool) {
+  reply = write_bytes("olga", "", 30s)
+  text = reply.bytes().utf8_lossy()
+  (receipt, rest) = text.cut('\n')
+  expect receipt == "OK 1 unrated - - -"
+  (rest else "", reply.is_closed())
+}

@@ -1,7 +1,7 @@
 // Numbers stay gapless, and are never reused, through crashes, power failures and a bad disk.
 import tasks
-import server/scenarios { power_loss, send_sigterm, set_disk_fault, start, wait, write_bytes }
-import ./clients { ask, reconnect, send, with_server }
+import server/scenarios { power_loss, send_sigterm, set_disk_fault, start, wait }
+import ./clients { ask, ask_without_reading, reconnect, resume_reading, send, with_server }
 
 // All that clients have sent and been told, so that a rule can be checked at every step.
 shared port Witness = Record { note_sent, note_number, note_register, is_gapless }
@@ -134,23 +134,16 @@ test "a listing that can't be finished is cut off, with no error among its lines
     filings = List.filled_by(3_000, i => "FILE AVON 2026-05-01T10:00:00Z 1 {i + 1}")
     _ = send("ann", filings.join("\n"))
     whole = ask("REGISTER AVON")
-
-    // A slow filing holds the listing back until the office has stopped reading. The server then
-    // waits to send, with most of the pages still to be looked up.
-    set_disk_fault(:slow(1s))
-    requests = "FILE TAY 2026-05-01T10:00:00Z 1 1\nREGISTER AVON\n"
-    expect write_bytes("olga", requests, 10ms).bytes().is_empty()
-    wait(10s)
+    ask_without_reading("REGISTER AVON")
 
     // Nothing can be looked up while a filing may or may not have been saved.
     set_disk_fault(:error)
     expect send("bo", "FILE AVON 2026-05-01T11:00:00Z 1 1") == "ERR try_again"
 
-    reply = write_bytes("olga", "", 30s)
-    listed = reply.bytes().utf8_lossy().trim_prefix("OK 1 unrated - - -\n")
+    (listed, is_closed) = resume_reading()
     expect listed.starts_with("OK 3000\n1 ann ") and listed.size < whole.size
     expect whole.starts_with(listed)
-    expect reply.is_closed()
+    expect is_closed
   })
 }
 

@@ -1,7 +1,7 @@
 // The office sees how a site's entries fit a rating, or a draft of one.
 import time
-import server/scenarios { set_disk_fault, wait, write_bytes }
-import ./clients { ask, restart_each_way, send, with_server }
+import server/scenarios
+import ./clients { ask, ask_without_reading, restart_each_way, resume_reading, send, with_server }
 
 with scenarios
 
@@ -184,20 +184,13 @@ test "a long report shows the site as it began, whatever changes while it's bein
     request = each("FIT USK 1", "TRY USK 2026-02-01 0:0 1:11")
     expect ask("EXCLUDE USK 2 weed") == "OK weed olga"
     before = ask(request)
-
-    // A slow filing holds the report back until Olga has stopped reading. The server then waits to
-    // send, with most of the lines still to go.
-    set_disk_fault(:slow(1s))
-    requests = "FILE TAY 2026-05-01T10:00:00Z 1 1\n{request}\n"
-    expect write_bytes("olga", requests, 10ms).bytes().is_empty()
-    wait(5s)
-    set_disk_fault(:ok)
+    ask_without_reading(request)
 
     expect send("omar", "EXCLUDE USK 1 ice\nINCLUDE USK 2") == "OK ice omar\nOK"
     expect send("bo", "FILE USK {usk_time(3)} 1 9").starts_with("OK 3001 ")
     expect send("omar", "RATE USK {usk_time(100)} 0:0 1:12") == "OK 2"
 
-    expect write_bytes("olga", "", 10s).bytes() == "OK 1 unrated - - -\n{before}\n"
+    expect resume_reading() == ("{before}\n", false)
     expect first_line(request).starts_with("OK 2900 2900 ")
   })
 }

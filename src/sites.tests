@@ -1,6 +1,6 @@
 // The office lists the sites. Codes that hold a token are in access.tests.
-import server/scenarios { set_disk_fault, wait, write_bytes }
-import ./clients { ask, restart_each_way, send, with_server }
+import server/scenarios { set_disk_fault, wait }
+import ./clients { ask, ask_without_reading, restart_each_way, resume_reading, send, with_server }
 
 with scenarios
 
@@ -112,21 +112,14 @@ test "a long list shows the sites as it began, whatever is filed or rated while 
   with_server(() => {
     prefix = "S".repeat(60)
     lines = file_at_3000_sites(prefix)
-
-    // A slow filing holds the list back until Olga has stopped reading. The server then waits to
-    // send, with most of the lines still to go.
-    set_disk_fault(:slow(1s))
-    expect write_bytes("olga", "{by_ann}\nSITES\n", 10ms).bytes().is_empty()
-    wait(5s)
-    set_disk_fault(:ok)
+    ask_without_reading("SITES")
 
     for code in ["A", "{prefix}3000", "TAY"] {
       expect send("bo", "FILE {code} 2026-05-01T10:00:00Z 1 1").starts_with("OK ")
       expect send("omar", "RATE {code} 2026-01-01 0:0 1:10") == "OK 1"
     }
 
-    expect write_bytes("olga", "", 10s).bytes()
-      == "OK 1 unrated - - -\nOK 3001\nAVON 1 0\n{lines}\n"
+    expect resume_reading() == ("OK 3001\nLUGG 1 0\n{lines}\n", false)
     after = ask("SITES")
     expect after.starts_with("OK 3003\nA 1 1\n") and after.ends_with("3000 2 1\nTAY 1 1")
   })
