@@ -1,13 +1,6 @@
-import ./curve { Point }
+import ./flat_ratings { at_second, flat_rating }
 
-fn at_second(second: u16) -> Moment { Moment.from_seconds(second) }
-
-// Each one expects a discharge of 100 at any stage from 0 to 1.
-fn ratings_starting(starts: [u16]) -> List<Rating> {
-  points: List<Point> = [Point { stage: 0, discharge: 100 }, Point { stage: 1, discharge: 100 }]
-  flat = Curve.through(points) else panic("that's a curve")
-  starts.map(start => Rating { start: at_second(start), curve: flat })
-}
+fn ratings_starting(starts: [u16]) -> List<Rating> { starts.map(start => flat_rating(start, 100)) }
 
 test "a rating is in force from its very start, in whatever order the ratings were added" {
   ratings = ratings_starting([200, 300, 100])

@@ -1,27 +1,23 @@
 // The engine copies nothing that's larger than the room that it's given.
 import bytes
-import ./curve { Curve, Point }
+import ./flat_ratings { at_second, flat_rating }
 
 type NameSize = Int where 1 <= it <= 255
 type CodeSize = Int where 1 <= it <= 64
-type Day = Int where 0 <= it <= 3
+type Second = u16 where 0 <= it <= 3
 
-data Filed { name_size: NameSize, day: Day, excluder_size: NameSize? }
+data Filed { name_size: NameSize, second: Second, excluder_size: NameSize? }
 
-fn start_of(day: Day) -> Moment { Moment.from_ms(0) + 24h * day }
-
-fn rating_from(day: Day) -> Rating {
-  points = [Point { stage: 0, discharge: 0 }, Point { stage: 1, discharge: 10 }]
-  Rating { start: start_of(day), curve: Curve.through(points) else panic("those rise") }
-}
-
-// The ratings start on days 1 and 3.
+// The ratings start at seconds 1 and 3.
 fn state_with(filings: [Filed]) -> State {
   var state = State()
-  for day in [1, 3] { _ = state.execute(:rate("AVON", rating_from(Day(day)))) }
+  for rating in [flat_rating(1, 10), flat_rating(3, 10)] {
+    _ = state.execute(:rate("AVON", rating))
+  }
+
   for at, filed in filings {
     measurement = Measurement {
-      taken_at: start_of(filed.day) + 1ms * at,
+      taken_at: at_second(filed.second) + 1us * at,
       stage: 1,
       discharge: 10,
       hydrographer: "n".repeat(filed.name_size),
@@ -41,16 +37,16 @@ fn size_of<T: Owned>(value: T) -> Int { bytes.memory_size(value) else panic("it'
 
 // An item's place in a list takes this much, and a list may have as many again to spare.
 fn gauging_place() -> Int {
-  measurement = Measurement { taken_at: start_of(0), stage: 0, discharge: 0, hydrographer: "" }
+  measurement = Measurement { taken_at: at_second(0), stage: 0, discharge: 0, hydrographer: "" }
   size_of(fit.Gauging { number: 1, measurement, exclusion: none })
 }
 
 test "a sample is refused if it may not fit, and is taken if there's ample room" (
   filings: List<Filed>,
-  draft_day: Day,
+  draft_start: Second,
 ) {
   state = state_with(filings)
-  subject = each(Subject.rating(1), Subject.rating(2), Subject.draft(rating_from(draft_day)))
+  subject = each(Subject.rating(1), Subject.rating(2), Subject.draft(flat_rating(draft_start, 10)))
   query = ReportQuery { code: "AVON", subject }
   sample = state.sample(query) else panic("the site has that rating")
   needed = sample.gaugings.sum(gauging => size_of(gauging) + gauging_place())
@@ -60,7 +56,7 @@ test "a sample is refused if it may not fit, and is taken if there's ample room"
 }
 
 test "a rating that the site doesn't have isn't found, however little room there is" {
-  state = state_with([Filed { name_size: 3, day: 1, excluder_size: none }])
+  state = state_with([Filed { name_size: 3, second: 1, excluder_size: none }])
   query = ReportQuery { code: SiteCode(each("AVON", "TAY")), subject: :rating(each(0, 3)) }
   expect state.look_up(:sample(query, 0)) is :sample(none)
 }
@@ -70,7 +66,7 @@ test "the tallies are refused if they may not fit, and are made if there's ample
 ) {
   var state = State()
   for size in code_sizes {
-    _ = state.execute(:rate(SiteCode("A".repeat(size)), rating_from(0)))
+    _ = state.execute(:rate(SiteCode("A".repeat(size)), flat_rating(0, 10)))
   }
 
   place = size_of(Tally { code: "A", entries: 0, ratings: 0 }) - 16  // less its code's block
