@@ -69,6 +69,27 @@ test "a token that's been replaced stops working, and its owner keeps their entr
   })
 }
 
+test "a filing is a repeat under any of its sender's tokens, but not once their name has changed" {
+  with_server(() => {
+    filing = "FILE AVON 2026-05-01T10:00:00Z 1 10"
+    start(["TOKENS=olga:{olga_token},ann:{ann_token},ann:{ann_token}2", "OFFICE=olga"])
+    for token in [ann_token, "{ann_token}2"] {
+      expect send("tablet {token}", "AUTH {token}") == "OK ann"
+      expect send("tablet {token}", filing) == "OK 1 unrated - - -"
+    }
+
+    start(["TOKENS=olga:{olga_token},Ann:{ann_token}"])
+    expect send("renamed", "AUTH {ann_token}") == "OK Ann"
+    expect send("renamed", filing) == "OK 2 unrated - - -"
+    expect send("desk", "AUTH {olga_token}") == "OK olga"
+    expect send("desk", "REGISTER AVON") == """
+      OK 2
+      1 ann 2026-05-01T10:00:00.000Z 1.000 10.0000 unrated - - -
+      2 Ann 2026-05-01T10:00:00.000Z 1.000 10.0000 unrated - - -
+      """
+  })
+}
+
 fn start_with_name(name: Str) {
   start(["TOKENS={name}:a-token-for-the-newcomer,olga:{token_of("olga")}", "OFFICE=olga"])
 }

@@ -26,7 +26,8 @@ test "numbering carries on however the server ended" {
 
 test "a line that isn't a command closes the connection, and the lines after it aren't run" {
   with_server(() => {
-    reply = write_bytes("bo", "HELLO\nFILE AVON 2026-05-01T10:00:00Z 1 10\n", 1s)
+    line = each("HELLO", "", "file AVON 2026-05-01T10:00:00Z 1 10")
+    reply = write_bytes("bo", "{line}\nFILE AVON 2026-05-01T10:00:00Z 1 10\n", 1s)
     expect reply.bytes() == "ERR unknown_command\n"
     expect reply.is_closed()
     expect send("ann", "FILE AVON 2026-05-01T11:00:00Z 1 10") == "OK 1 unrated - - -"
@@ -116,6 +117,16 @@ test "only the office can add a rating or read, and anyone can file" {
     expect ask("RATINGS AVON") == "OK 0"
     expect send("ann", "FILE AVON 2026-05-01T10:00:00Z 1 10") == "OK 1 unrated - - -"
     expect ask("FILE AVON 2026-05-01T11:00:00Z 1 10") == "OK 2 unrated - - -"
+  })
+}
+
+test "a request's words are checked first, then its sender, and then that the site has its number" {
+  with_server(() => {
+    for name in ["ann", "olga"] { expect send(name, "EXCLUDE WYE 9 Ice") == "ERR bad_reason" }
+    expect send("ann", "EXCLUDE WYE 9 ice") == "ERR office_only"
+    expect ask("EXCLUDE WYE 9 ice") == "ERR not_found"
+    expect ask("FIT WYE 72057594037927936") == "ERR not_found"
+    expect ask("FIT WYE 72057594037927937") == "ERR bad_number"
   })
 }
 

@@ -154,6 +154,16 @@ test "where no flow is expected, none counts as 0.00%, and any other doesn't cou
   })
 }
 
+test "a tiny flow is compared with the expected discharge as it's shown, which is rounded" {
+  with_server(() => {
+    filing = "FILE LUGG 2026-05-01T10:00:00Z 0.5"
+    expect ask("RATE LUGG 2026-01-01 0:0 1:0.0003") == "OK 1"
+    expect send("ann", "{filing} 0.0002") == "OK 1 excellent 1 0.0002 0.00%"
+    expect send("ann", "{filing} 0.0001") == "OK 2 poor 1 0.0002 -50.00%"
+    expect first_line("FIT LUGG 1") == "OK 2 2 -25.00% 25.00% -1"
+  })
+}
+
 // Each entry was taken a minute earlier than the one that was filed before it.
 fn usk_time(number: Int) -> Moment {
   (time.parse("2026-06-01T00:00:00Z") else panic("that's a time")) - 1m * (number - 1)

@@ -28,6 +28,18 @@ const snapshot_before_rows = """
   06191027446f6c676160600a0a323138343231333439362031200a
   """
 
+// The same sites, from the first release that saved them in rows.
+const snapshot_in_rows = """
+  0a0a0a0a0a0a0a0a0a0a0a0a0a0a0a0a0a0a0a0a0a0a0a0a0a0a0a0a0a0a0a0a0a0a0a0a0a0a0a0a0a0a0a0a0a0a3130
+  3531313630333539202332203333370a0a3338353139343431373020302052826c4ac595c1d9e282f4612c9f1e004020
+  464847068153dba20277123472000019e8031aa086014454454d45826c4ac595c2abeda2032957766b8d8fc22f150183
+  cd84f2a972d2001950c3c0a36d01847712116034727ee919f4011e00689c25634e061950c3446f6c6761c22f150183cd
+  84f2a972d219d0071950c3c080f902847712116034727ee919f4011e00a8d9a4be50061960ea446f6c6761024454454d
+  45826c4ac595c226f20282baa67ebec006b8446f6c67614454454d45826c4ac595c2abeda1032957766b8d8fc0a54401
+  847712116034727ee919e8031e00a8d9a4be5006191027446f6c676101435441590a0a32313834323133343936203120
+  0a
+  """
+
 // Starts the server on a folder that was stopped cleanly with that snapshot, and signs everyone in.
 fn with_folder(snapshot: Str, scene: fn()) {
   saved = codec.from_hex(snapshot.replace("\n", "")) else panic("that's hex")
@@ -82,8 +94,8 @@ test "a folder from before OVER has its sites listed like any others" {
   })
 }
 
-test "a state that was saved whole keeps its exclusions, and lasts once it's been saved in rows" {
-  with_folder(snapshot_before_rows, () => {
+test "either form of snapshot keeps its exclusions, and lasts once it's been saved again" {
+  with_folder(each(snapshot_before_rows, snapshot_in_rows), () => {
     for _ in 0..2 {
       expect send("ann", "FILE TAY 2026-06-01T10:00:00Z 0.5 5") == "OK 2 unrated - - -"
       expect ask("SITES") == "OK 2\nTAY 2 0\nTEME 2 1"
