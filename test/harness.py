@@ -1,4 +1,4 @@
-"""Helpers for the scripts that run the built server under a memory limit, which a scene can't set.
+"""Helpers for the scripts that run the built server, for what a scene can't show.
 
 The test runner sets PROGRAM and PORT.
 """
@@ -22,19 +22,24 @@ def filing(site, discharge):
     return f"FILE {site} 2026-05-01T10:00:00Z 1 {discharge}"
 
 
+def tokens_for(names):
+    return ",".join(f"{name}:{token_of(name)}" for name in names)
+
+
 class Server:
     """Runs for the length of a `with`, and is then stopped by SIGTERM. Olga is office staff."""
 
-    def __init__(self, folder, megabytes):
+    def __init__(self, folder, megabytes=None, tokens=tokens_for(NAMES), port=PORT):
         settings = {
-            "TOKENS": ",".join(f"{name}:{token_of(name)}" for name in NAMES),
+            "TOKENS": tokens,
             "OFFICE": "olga",
-            "STET_MEMORY": f"{int(megabytes * 1024)}K",
             "DATA_THERE": str(int(os.path.exists(folder))),
         }
+        if megabytes:
+            settings["STET_MEMORY"] = f"{int(megabytes * 1024)}K"
         self.log_file = tempfile.NamedTemporaryFile()
         self.process = subprocess.Popen(
-            [os.environ["PROGRAM"], "--listen", f"127.0.0.1:{PORT}", "--data", folder],
+            [os.environ["PROGRAM"], "--listen", f"127.0.0.1:{port}", "--data", folder],
             env={**os.environ, **settings},
             stdout=subprocess.PIPE,
             stderr=self.log_file,
@@ -44,6 +49,18 @@ class Server:
     def log(self):
         with open(self.log_file.name) as file:
             return file.read()
+
+    def exit_code(self):
+        """Waits for it to exit."""
+        return self.process.wait(timeout=60)
+
+    def stop(self):
+        self.process.terminate()
+        assert self.exit_code() == 0, self.log()[-2000:]
+
+    def kill(self):
+        self.process.kill()
+        self.process.wait()
 
     def has_exited_for_memory(self):
         """If it has exited, it has to be with 1, and to have said that memory is short."""
@@ -60,10 +77,9 @@ class Server:
             if failure:
                 print(self.log()[-2000:])
             elif self.process.poll() is None:
-                self.process.terminate()
-                assert self.process.wait(timeout=60) == 0, self.log()[-2000:]
+                self.stop()
         finally:
-            self.process.kill()
+            self.kill()
 
 
 class Client:

@@ -2,100 +2,70 @@
 """Runs the built server on real sockets, with many tablets and sites, a kill, the longest rating
 and reports.
 
-The test runner sets PROGRAM and PORT. An argument sets how many measurements each tablet files.
+An argument sets how many measurements each tablet files.
 """
-import os
-import socket
-import subprocess
 import sys
 import time
 from concurrent.futures import ThreadPoolExecutor
 from decimal import ROUND_HALF_UP, Decimal
 from itertools import groupby
 
-PORT = int(os.environ["PORT"])
+from harness import PORT, Server, filing, sign_in, token_of, tokens_for
+
 TABLETS = [f"tablet{index}" for index in range(200)]
+TOKENS = tokens_for(TABLETS + ["olga"])
 FILINGS_EACH = int(sys.argv[1]) if len(sys.argv) > 1 else 50
 MAX_LINE_SIZE = 64 << 10
+MOST_POINTS = 6700
+LONGEST_CURVE = " ".join(f"{stage}:{stage}" for stage in range(MOST_POINTS))
 
 
-def token_of(name):
-    return f"{name}-0123456789abcdef"
+def words_of_listing(client, request):
+    first, *lines = client.report(request)
+    assert first == f"OK {len(lines)}", first
+    return [line.split() for line in lines]
 
 
-def start_server(port):
-    tokens = ",".join(f"{name}:{token_of(name)}" for name in TABLETS + ["office"])
-    return subprocess.Popen(
-        [os.environ["PROGRAM"], "--listen", f"127.0.0.1:{port}", "--data", "data"],
-        env={**os.environ, "TOKENS": tokens, "OFFICE": "office"},
-        stdout=subprocess.PIPE,
-    )
-
-
-class Client:
-    def __init__(self, name):
-        self.socket = socket.create_connection(("127.0.0.1", PORT), timeout=60)
-        self.lines = self.socket.makefile("r")
-        assert self.ask(f"AUTH {token_of(name)}") == ["OK", name]
-
-    def ask(self, request):
-        self.socket.sendall(f"{request}\n".encode())
-        return self.lines.readline().split()
-
-    def listing(self, request):
-        figures, lines = self.report(request)
-        assert figures == []
-        return lines
-
-    def report(self, request):
-        """Returns the words after the count, and the lines."""
-        status, count, *figures = self.ask(request)
-        assert status == "OK", count
-        return figures, [self.lines.readline().split() for _ in range(int(count))]
-
-
-def file_all(name):
+def file_one_at_a_time(name):
     """Returns (number, name, discharge) for each of a tablet's filings."""
-    client, receipts = Client(name), []
+    client, receipts = sign_in(name), []
     for discharge in range(FILINGS_EACH):
-        reply = client.ask(f"FILE AVON 2026-05-01T10:00:00Z 100 {discharge}")
+        reply = client.ask(f"FILE AVON 2026-05-01T10:00:00Z 100 {discharge}").split()
         assert reply[0] == "OK" and reply[3:5] == ["1", "100.0000"], reply
         receipts.append((int(reply[1]), name, discharge))
     return receipts
 
 
-def add_longest_rating(office):
-    points = [f"{stage}:{stage}" for stage in range(6700)]
-    line = f"RATE AVON 2026-01-01 {' '.join(points)}".ljust(MAX_LINE_SIZE)
-    assert office.ask(line) == ["OK", "1"]
-    [rating] = office.listing("RATINGS AVON")
-    assert len(rating) == 2 + len(points)
-    assert office.ask(line + " ") == ["ERR", "line_too_long"]
+def add_longest_rating(olga):
+    line = f"RATE AVON 2026-01-01 {LONGEST_CURVE}".ljust(MAX_LINE_SIZE)
+    assert olga.ask(line) == "OK 1"
+    [rating] = words_of_listing(olga, "RATINGS AVON")
+    assert len(rating) == 2 + MOST_POINTS
+    assert olga.ask(line + " ") == "ERR line_too_long"
 
 
-def go_back_to_longest_rating(office):
-    points = " ".join(f"{stage}:{stage}" for stage in range(6700))
-    line = f"RATE TAY 2026-01-01 {points}"
-    assert office.ask(line) == ["OK", "1"]
-    assert office.ask(f"{line}.1") == ["OK", "2"]
-    assert office.ask(line) == ["ERR", "replaced"]
-    assert office.ask(f"{line} OVER 1".ljust(MAX_LINE_SIZE)) == ["ERR", "not_in_force"]
-    assert office.ask(f"{line} OVER 2".ljust(MAX_LINE_SIZE)) == ["OK", "3"]
+def go_back_to_longest_rating(olga):
+    line = f"RATE TAY 2026-01-01 {LONGEST_CURVE}"
+    assert olga.ask(line) == "OK 1"
+    assert olga.ask(f"{line}.1") == "OK 2"
+    assert olga.ask(line) == "ERR replaced"
+    assert olga.ask(f"{line} OVER 1".ljust(MAX_LINE_SIZE)) == "ERR not_in_force"
+    assert olga.ask(f"{line} OVER 2".ljust(MAX_LINE_SIZE)) == "OK 3"
 
 
 def check_register(receipts):
-    register = Client("office").listing("REGISTER AVON")
+    register = words_of_listing(sign_in("olga"), "REGISTER AVON")
     assert [(int(entry[0]), entry[1], float(entry[4])) for entry in register] == receipts
 
 
 def check_report(request, rating, receipts):
     """Entry 1 is excluded, and the curve expects 100, so each percentage is a whole number."""
-    figures, lines = Client("office").report(request)
+    (_, _, *figures), *lines = [line.split() for line in sign_in("olga").report(request)]
     percentages = [discharge - 100 for _, _, discharge in receipts]
     assert [(int(line[0]), line[6], line[8]) for line in lines] == [
         (at + 1, rating, f"{percent}.00%") for at, percent in enumerate(percentages)
     ]
-    assert [line[9:] for line in lines] == [["ice", "office"]] + [["-", "-"]] * (len(lines) - 1)
+    assert [line[9:] for line in lines] == [["ice", "olga"]] + [["-", "-"]] * (len(lines) - 1)
 
     counted = percentages[1:]
     means = [Decimal(total) / len(counted) for total in (sum(counted), sum(map(abs, counted)))]
@@ -108,8 +78,7 @@ def check_report(request, rating, receipts):
 
 
 def check_reports_at_once(receipts):
-    points = " ".join(f"{stage}:{stage}" for stage in range(6700))
-    longest_draft = f"TRY AVON 2026-01-01 {points}".ljust(MAX_LINE_SIZE)
+    longest_draft = f"TRY AVON 2026-01-01 {LONGEST_CURVE}".ljust(MAX_LINE_SIZE)
     requests = [("FIT AVON 1", "1"), (longest_draft, "2")] * 5
     with ThreadPoolExecutor(len(requests)) as pool:
         list(pool.map(lambda each: check_report(*each, receipts), requests))
@@ -117,10 +86,10 @@ def check_reports_at_once(receipts):
 
 def file_at_new_sites(name):
     """Returns their codes, which are of the longest size. One more site is the tablet's token."""
-    client = Client(name)
+    client = sign_in(name)
     codes = [f"{index}.{name}".upper().ljust(64, "_") for index in range(FILINGS_EACH)]
     for code in codes + [token_of(name)]:
-        assert client.ask(f"FILE {code} 2026-05-01T10:00:00Z 1 1")[:2] == ["OK", "1"]
+        assert client.ask(filing(code, 1)).startswith("OK 1 ")
     return codes
 
 
@@ -128,40 +97,33 @@ def check_sites_at_once(entries_at_avon):
     with ThreadPoolExecutor(len(TABLETS)) as pool:
         lines = [[code, "1", "0"] for each in pool.map(file_at_new_sites, TABLETS) for code in each]
         lines = sorted(lines + [["AVON", str(entries_at_avon), "1"], ["TAY", "0", "3"]])
-        assert all(pool.map(lambda _: Client("office").listing("SITES") == lines, range(10)))
+        listings = pool.map(lambda _: words_of_listing(sign_in("olga"), "SITES"), range(10))
+        assert all(listing == lines for listing in listings)
 
 
-server = start_server(PORT)
-try:
-    assert server.stdout.readline(), "the server didn't start"
-    add_longest_rating(Client("office"))
-    go_back_to_longest_rating(Client("office"))
+with Server("data", tokens=TOKENS) as server:
+    assert server.has_listened
+    add_longest_rating(sign_in("olga"))
+    go_back_to_longest_rating(sign_in("olga"))
 
     began = time.monotonic()
     with ThreadPoolExecutor(len(TABLETS)) as pool:
-        receipts = sorted(receipt for each in pool.map(file_all, TABLETS) for receipt in each)
+        receipts = sorted(each for own in pool.map(file_one_at_a_time, TABLETS) for each in own)
     print(f"{len(receipts)} filings in {time.monotonic() - began:.1f} s")
     assert [number for number, _, _ in receipts] == list(range(1, len(receipts) + 1))
 
     # A second server on the same data would give out the same numbers.
-    second = start_server(PORT + 1)
-    try:
-        assert second.wait(timeout=60) == 3
-    finally:
-        second.kill()
+    with Server("data", tokens=TOKENS, port=PORT + 1) as second:
+        assert second.exit_code() == 3
 
-    assert Client("office").ask("EXCLUDE AVON 1 ice") == ["OK", "ice", "office"]
+    assert sign_in("olga").ask("EXCLUDE AVON 1 ice") == "OK ice olga"
     server.kill()
-    server.wait()
-    server = start_server(PORT)
-    assert server.stdout.readline(), "the server didn't start again"
+
+with Server("data", tokens=TOKENS) as server:
+    assert server.has_listened
     check_register(receipts)
     check_reports_at_once(receipts)
-    reply = Client("office").ask("FILE AVON 2026-05-02T10:00:00Z 100 100")
-    assert reply[:3] == ["OK", str(len(receipts) + 1), "excellent"], reply
+    reply = sign_in("olga").ask("FILE AVON 2026-05-02T10:00:00Z 100 100")
+    assert reply.startswith(f"OK {len(receipts) + 1} excellent "), reply
     check_sites_at_once(len(receipts) + 1)
-
-    server.terminate()
-    assert server.wait(timeout=60) == 0
-finally:
-    server.kill()
+    server.stop()

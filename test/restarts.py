@@ -60,8 +60,7 @@ def answers_or_exits(megabytes):
             assert time.monotonic() < deadline, f"it's silent at {megabytes} MB"
             time.sleep(0.1)
 
-        server.process.kill()
-        server.process.wait()
+        server.kill()
         return True
 
 
