@@ -3,6 +3,7 @@
 The test runner sets PROGRAM and PORT.
 """
 import os
+import re
 import socket
 import subprocess
 import tempfile
@@ -49,6 +50,14 @@ class Server:
     def log(self):
         with open(self.log_file.name) as file:
             return file.read()
+
+    def wait_for_log(self, pattern):
+        """Returns the first match, once there is one."""
+        deadline = time.monotonic() + 20
+        while not (match := re.search(pattern, self.log())):
+            assert time.monotonic() < deadline, f"it never logged {pattern}"
+            time.sleep(0.02)
+        return match
 
     def exit_code(self):
         """Waits for it to exit."""

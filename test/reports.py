@@ -8,6 +8,9 @@ from harness import LONGEST_NAME, Server, file_all, filing, sign_in, sign_in_onc
 FIT = "FIT A 1"
 TRY = "TRY A 2026-01-01 0:0 1:11"
 
+LEAST_LIMIT_MB = 16  # The server takes no lower one.
+LEAST_ROOM_KB = 64
+
 
 def expect_receipt(client, request, number):
     assert client.ask(request) in [f"OK {number} unrated - - -", "ERR try_again"]
@@ -71,20 +74,38 @@ def others_are_served_as_before(folder, megabytes, request, whole):
         return lines is not None
 
 
+def least_limit_with_room(folder):
+    """Returns the least limit at which the server starts with LEAST_ROOM_KB for a request.
+
+    That's an eighth of what's left below 7/8 of the limit, and the runtime stops every task from
+    15/16. So it leaves at least 1.5 MB for the test's own connections, which could otherwise be
+    reset even if nobody asked for a report. It's measured because it depends on the build, and a
+    development build needs about 1 MB more than a release.
+    """
+    for megabytes in range(LEAST_LIMIT_MB, 32):
+        with Server(folder, megabytes) as server:
+            if not server.has_listened:
+                assert server.exit_code() == 1
+            elif int(server.wait_for_log(r"needs more than (\d+) KB")[1]) >= LEAST_ROOM_KB:
+                return megabytes
+    raise AssertionError("the data takes far more memory than it did")
+
+
 def no_limit_lets_a_report_harm_others(folder, name, filings, requests):
-    """The data takes about 12 MB. The limit rises from just over that until the report fits."""
+    """The limit rises from just over what the data and the code take, until the report fits."""
     with Server(folder, 1024):
         assert sign_in("olga").ask("RATE A 2026-01-01 0:0 1:10") == "OK 1"
         assert sign_in("ann").ask(filing("B", 1)) == "OK 1 unrated - - -"
         assert file_all(filings, 20, name) == len(filings)
         wholes = [sign_in("olga").report(request) for request in requests]
 
+    least = least_limit_with_room(folder)
     for request, whole in zip(requests, wholes):
-        megabytes = 16
+        megabytes = least
         while not others_are_served_as_before(folder, megabytes, request, whole):
             megabytes += megabytes // 5
             assert megabytes < 128, "it never came"
-        assert megabytes > 16, "it was never short of memory"
+        assert megabytes > least, "it was never short of memory"
 
 
 a_long_report()
