@@ -1,13 +1,15 @@
 #!/usr/bin/env python3
-"""One name is signed in on at most half of the connections that the server has room for."""
+"""One name is signed in on at most half of the connections that the server has room for. Strangers
+keep nobody out, and a client that has finished sending is still answered.
+"""
 import socket
 import struct
 import threading
 import time
 from concurrent.futures import ThreadPoolExecutor
-from contextlib import contextmanager, suppress
+from contextlib import ExitStack, contextmanager, suppress
 
-from harness import NAMES, Client, Server, filing, sign_in, sign_in_once_free
+from harness import NAMES, Client, Server, connect, filing, sign_in, sign_in_once_free, token_of
 
 
 def expect_refused(name):
@@ -112,6 +114,23 @@ def closed_connections_leave_room(folder, held_count, get_closed):
         assert held[0].ask(filing("TAY", 1)) == "OK 1 unrated - - -"
 
 
+def strangers_keep_nobody_out():
+    with Server("strangers", 64), ExitStack() as strangers:  # There's room for 128.
+        ann = sign_in("ann")
+        for _ in range(200):
+            strangers.enter_context(connect())
+        sign_in("olga")
+        assert ann.ask(filing("AVON", 10)) == "OK 1 unrated - - -"
+
+
+def a_client_that_has_finished_sending_is_answered():
+    requests = [f"AUTH {token_of('olga')}", "FILE\tAVON  2026-05-01T10:00:00Z 1 10", "SITES"]
+    with Server("finished"), connect() as olga:
+        olga.sendall("".join(f"{request}\r\n" for request in requests).encode())
+        olga.shutdown(socket.SHUT_WR)
+        assert olga.makefile("rb").read() == b"OK olga\nOK 1 unrated - - -\nOK 1\nAVON 1 0\n"
+
+
 a_tablet_leaks_connections()
 a_name_gets_exactly_half("ann", 16)
 a_name_gets_exactly_half("olga", 24.5)
@@ -119,3 +138,5 @@ each_ending_frees_one_place()
 closed_connections_leave_room("refused", 16, lambda: expect_refused("bo"))
 closed_connections_leave_room("unknown", 15, lambda: closed_for("HELLO", "ERR unknown_command"))
 closed_connections_leave_room("long", 15, lambda: closed_for("x" * 65_537, "ERR line_too_long"))
+strangers_keep_nobody_out()
+a_client_that_has_finished_sending_is_answered()

@@ -91,11 +91,15 @@ class Server:
             self.kill()
 
 
+def connect(timeout=30):
+    return socket.create_connection(("127.0.0.1", PORT), timeout=timeout)
+
+
 class Client:
     """Connects and sends AUTH, whose reply is `greeting`."""
 
     def __init__(self, name, timeout=30):
-        self.socket = socket.create_connection(("127.0.0.1", PORT), timeout=timeout)
+        self.socket = connect(timeout)
         self.lines = self.socket.makefile("r")
         self.greeting = self.ask(f"AUTH {token_of(name)}")
 
