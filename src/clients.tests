@@ -1,6 +1,7 @@
 // Helpers for tests that run the real main on a simulated network, disk and clock.
 import server/scenarios {
-  close, kill, power_loss, send_sigterm, set_disk_fault, start, wait, write_bytes,
+  checkpoint, close, count_writes_containing, kill, power_loss, send_sigterm, set_disk_fault, start,
+  wait, write_bytes,
 }
 import ./main
 
@@ -53,6 +54,24 @@ pub fn restart_each_way() {
 
   start([])
   reconnect()
+}
+
+// Starts the server with these for TOKENS and OFFICE, in place of the cast.
+pub fn start_with(tokens: Str, office: Str = "olga") {
+  start(["TOKENS={tokens}", "OFFICE={office}"])
+}
+
+// Does the same, and returns what the server logged if it refused to start. It then has to have
+// exited with 2, without listening or writing to the disk.
+pub fn refusal_of(tokens: Str, office: Str = "olga") -> Text? {
+  if scenarios.program_is_running() { send_sigterm() }
+  (since, writes) = (checkpoint(), count_writes_containing(""))
+  start_with(tokens, office)
+  if since.exit_codes().is_empty() { return none }
+
+  expect since.exit_codes() == [2] and since.output().is_empty()
+  expect count_writes_containing("") == writes
+  since.log_lines().join("\n")
 }
 
 // Sends a request on the named connection, which stays open. Returns the reply, which is empty if

@@ -130,21 +130,6 @@ test "a request's words are checked first, then its sender, and then that the si
   })
 }
 
-test "the server doesn't start with staff that are set up wrongly" {
-  with_server(() => {
-    send_sigterm()
-    since = checkpoint()
-    start([
-      each(
-        "OFFICE=nobody",
-        "OFFICE=",
-        "TOKENS=olga:0123456789abcdef,omar:123456789abcdef0,a b:fedcba9876543210",
-      ),
-    ])
-    expect since.exit_codes() == [2]
-  })
-}
-
 test "a measurement that's sent again gets its first reply, even after a new rating and a crash" {
   with_server(() => {
     expect send("ann", "FILE AVON 2026-05-01T10:00:00Z 1 10") == "OK 1 unrated - - -"
