@@ -2,11 +2,13 @@
 // before it answers. A restart runs the logged commands again. A panic here would end the server.
 must only panic explicitly
 
+part snapshots, state_proofs
+
 import bytes { Bytes }
 import server/state_machine
 import ./fit { Sample, Subject }
 import ./ratings { Rating }
-import ./site { Entry, Exclusion, Measurement, Part, Refusal, Site }
+import ./site { Entry, Exclusion, Measurement, Refusal, Site }
 import ./tallies { Tally }
 import ./units { SiteCode }
 
@@ -54,33 +56,8 @@ spec fn State.exclusion_at(self, code: SiteCode, number: Int) -> Exclusion? {
   if @sites.get(code) is some(site) { site.exclusions.get(number) } else { none }
 }
 
-// A snapshot is a series of small rows. The engine reads each back as it saves it, and the process
-// ends if there isn't the memory for that, as there may not be for a whole state beside a report.
-pub data Row { code: SiteCode, part: Part }
-
-pub Row is Bytes
-
-// A snapshot from a release that saved the state whole.
-type WholeState { sites: Map<SiteCode, Site> = Map() }
-
-WholeState is Bytes
-
-pub State is state_machine.InRows {
-  Row = Row
-
-  fn each_row(self, save: fn(take Row)) {
-    for code, site in @sites { site.each_part(part => save(Row { code, part })) }
-  }
-
-  fn restore(edit self, row: Row) { @sites.get_or_insert(row.code, Site()).restore(row.part) }
-
-  fn restore_whole(edit self, saved: [u8]) -> Bool {
-    whole = bytes.try_decode<WholeState>(saved) else return false
-    @sites = take whole.sites
-    true
-  }
-}
-
+// `rate` and `rate_over` are both a RATE, without and with OVER. They're two cases because commands
+// are logged, and a logged case can't gain a value: `rate` was on disk before there was an OVER.
 pub type Command =
   | file(code: SiteCode, measurement: Measurement)
   | rate(code: SiteCode, rating: Rating)
@@ -204,6 +181,7 @@ pub fn State.execute(edit self, command: Command) -> Receipt fails Refusal {
     :file(code, measurement) => :filed(@sites.get_or_insert(code, Site()).file(measurement))
     :rate(code, rating) => :rated(@sites.get_or_insert(code, Site()).add_rating(rating, none))
     :rate_over(code, rating, over) => {
+      // A new site has no rating to take over from, and a refusal mustn't add the site.
       edit site = @sites.get(code) else fail Refusal.not_in_force
       :rated(site.add_rating(rating, over))
     }
@@ -327,50 +305,5 @@ spec fn State.is_listed(self, query: PageQuery, number: Int, item: Item) -> Bool
     :rating(shown, rating) => query.listing is :ratings
       and shown == number
       and @ratings_at(query.code).get(number - 1) == rating
-  }
-}
-
-// A command that has added a rating never adds another, however late it's sent again. `later` is
-// any state that has kept the site's ratings, as every command does, whatever it has gained since.
-pub fn resending_adds_no_rating(
-  edit first: State,
-  edit later: State,
-  code: SiteCode,
-  command: Command,
-) -> ProofOnly<Bool> {
-  claim result
-
-  spec before = first.ratings_at(code)
-  _ = first.execute(command) catch Refusal(_) {}
-  spec after = first.ratings_at(code)
-
-  spec kept = later.ratings_at(code)
-  spec is_resend = after != before and kept.size >= after.size and kept[..after.size] == after
-  _ = later.execute(command) catch Refusal(_) {}
-  proof_only(not is_resend or later.ratings_at(code) == kept)
-}
-
-// Only the office may read a register, so a receipt mustn't tell a hydrographer what anyone else
-// measured. It's the same in any two states that agree on the site's ratings, on how many entries
-// it has, and on the hydrographer's own.
-pub fn receipt_hides_other_entries(
-  edit one: State,
-  edit another: State,
-  code: SiteCode,
-  filed: Measurement,
-) -> ProofOnly<Bool> fails Refusal {
-  claim succeeds and result
-
-  spec look_alike = one.ratings_at(code) == another.ratings_at(code)
-    and differ_only_in_others(filed.hydrographer, one.register_at(code), another.register_at(code))
-  receipt = one.execute(:file(code, filed))
-  other_receipt = another.execute(:file(code, filed))
-  proof_only(not look_alike or receipt == other_receipt)
-}
-
-spec fn differ_only_in_others(name: Text, one: [Entry], another: [Entry]) -> Bool {
-  one.size == another.size and every at, entry in one {
-    entry == another[at]
-      or (entry.measurement.hydrographer != name and another[at].measurement.hydrographer != name)
   }
 }
