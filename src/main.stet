@@ -9,8 +9,10 @@ import server/config
 import server/listener
 import server/state_machine
 import ./access { Staff }
+import ./engine { Engine }
 import ./memory
-import ./state { Engine, State }
+import ./queries
+import ./state { State }
 import ./talk
 
 data Options is cli.Cli {
@@ -48,7 +50,7 @@ fn main() {
       options.data.path(),
       State.new,
       execute: State.execute,
-      look_up: State.look_up,
+      look_up: queries.look_up,
       serve: () => serve(options.listen, staff),
     )
   }

@@ -1,9 +1,10 @@
 // Writes the lines of replies. README.md describes the protocol.
 import ./fit { Report, Row }
 import ./grading { Percent }
+import ./queries { Item }
 import ./ratings { Assessment, Rating }
 import ./site { Entry, Exclusion, Measurement }
-import ./state { Item, Receipt }
+import ./state { Receipt }
 import ./summary { Summary }
 import ./tallies { Tally }
 

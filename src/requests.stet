@@ -1,9 +1,10 @@
 // Parses a line into a request. README.md describes the protocol.
 import time
 import ./curve { Curve, Point }
+import ./queries { PageQuery, ReportQuery }
 import ./ratings { Rating }
 import ./site { Exclusion, Measurement, Reason }
-import ./state { Command, PageQuery, ReportQuery }
+import ./state { Command }
 import ./units { CubicMetresPerSecond, Discharge, Metres, SiteCode, Stage }
 
 pub type Request = command(Command) | list(PageQuery) | report(ReportQuery) | sites

@@ -3,6 +3,7 @@
 part of state
 
 import bytes { Bytes }
+import server/state_machine
 import ./site { Part }
 
 // A snapshot is a series of small rows. The engine reads each back as it saves it, and the process

@@ -5,19 +5,11 @@ must only panic explicitly
 part snapshots, state_proofs
 
 import bytes { Bytes }
-import server/state_machine
-import ./fit { Sample, Subject }
 import ./ratings { Rating }
 import ./site { Entry, Exclusion, Measurement, Refusal, Site }
-import ./tallies { Tally }
 import ./units { SiteCode }
 
-// A finding is frozen so that it isn't copied on its way out of the engine. If a connection were
-// stopped during that copy, for lack of memory, the engine would hold the finding for good.
-pub shared port Engine =
-  state_machine.Machine<State, Command, Query, Receipt, Refusal, Frozen<Finding>>
-
-pub type State { sites: Map<SiteCode, Site> = Map() }
+pub type State { pub readonly sites: Map<SiteCode, Site> = Map() }
   // **Permanence.** No command loses a site, or changes what an entry's or a rating's number there
   // stands for.
   claim every method except [restore_whole] {
@@ -44,11 +36,11 @@ spec fn has_no_repeat(register: [Entry]) -> Bool {
 }
 
 // A site that nobody has used has no entries and no ratings.
-spec fn State.register_at(self, code: SiteCode) -> [Entry] {
+pub spec fn State.register_at(self, code: SiteCode) -> [Entry] {
   if @sites.get(code) is some(site) { site.register } else { [] }
 }
 
-spec fn State.ratings_at(self, code: SiteCode) -> [Rating] {
+pub spec fn State.ratings_at(self, code: SiteCode) -> [Rating] {
   if @sites.get(code) is some(site) { site.ratings } else { [] }
 }
 
@@ -75,30 +67,6 @@ spec fn Command.site_code(self) -> SiteCode {
 }
 
 pub type Receipt = filed(Entry) | rated(number: Int) | excluded(Exclusion) | included
-
-// Each kind of query gets the finding of the same name. Nothing stops the engine from using up the
-// server's memory, so a query whose finding grows with the data says how many bytes it has room
-// for, and gets `too_large` if it would take more.
-pub type Query = page(PageQuery) | sample(ReportQuery, room: Int) | tallies(room: Int)
-pub type Finding = page(Page) | sample(Sample?) | tallies(List<Tally>) | too_large
-
-// Asks for all that a report needs. Any command can change a report, so it can't be read in pages.
-pub data ReportQuery { code: SiteCode, subject: Subject }
-
-// Asks for a page of a listing, which starts after its first `skip` items. Listings only grow at
-// the end, so pages that are read at different times fit together.
-pub data PageQuery { listing: Listing, code: SiteCode, skip: Size }
-pub type Listing = register | ratings
-
-// `remaining` counts the items from the start of this page to the end of the listing.
-pub data Page { items: List<Item>, remaining: Size }
-pub type Item = entry(Entry) | rating(number: Int, rating: Rating)
-
-// Other callers wait while the engine copies a page, so pages are small.
-const entries_per_page = 256
-
-// The bytes that a tally takes apart from its code's, if half of its list is spare room.
-const tally_memory = 128
 
 pub fn State.new() -> State {
   claim result.sites.is_empty()
@@ -194,116 +162,5 @@ pub fn State.execute(edit self, command: Command) -> Receipt fails Refusal {
       site.include(number)
       :included
     }
-  }
-}
-
-pub fn State.look_up(self, query: Query) -> Frozen<Finding> {
-  claim result.value == match query {
-    :page(asked) => Finding.page(@page(asked))
-    :sample(asked, room) => if @sample_memory(asked) <= room {
-      :sample(@sample(asked))
-    } else {
-      :too_large
-    }
-    :tallies(room) => if @tallies_memory() <= room { :tallies(@tallies()) } else { :too_large }
-  }
-
-  Frozen.of(match query {
-    :page(asked) => Finding.page(@page(asked))
-    :sample(asked, room) if @sample_memory(asked) <= room => :sample(@sample(asked))
-    :tallies(room) if @tallies_memory() <= room => :tallies(@tallies())
-    :sample(_, _) | :tallies(_) => :too_large
-  })
-}
-
-// Returns the most bytes that the tallies take, without making them.
-fn State.tallies_memory(self) -> Int {
-  var total = 0
-  for code, _ in @sites { total += tally_memory + code.size }
-  total
-}
-
-fn State.sample_memory(self, query: ReportQuery) -> i128 {
-  site = @sites.get(query.code) else return 0
-  fit.sample_memory(site, query.subject)
-}
-
-// Any filing or rating can change these, so they can't be read in pages.
-fn State.tallies(self) -> List<Tally> {
-  // **Sites.** Each that has an entry or a rating is tallied once, and no other is. Its counts are
-  // the sizes of its listings.
-  claim every code: SiteCode {
-    result.any(tally => tally.code == code)
-      == (@register_at(code).size + @ratings_at(code).size > 0)
-  }
-
-  claim every later in 0..result.size {
-    every earlier in 0..later { result[earlier].code != result[later].code }
-  }
-
-  claim every tally in result {
-    tally.entries == @register_at(tally.code).size and tally.ratings == @ratings_at(tally.code).size
-  }
-
-  @sites.filter_map((code, site) => {
-    if site.register.is_empty() and site.ratings.is_empty() { return none }
-    Tally { code, entries: site.register.size, ratings: site.ratings.size }
-  })
-}
-
-// Returns none if the site has no such rating.
-fn State.sample(self, query: ReportQuery) -> Sample? {
-  // **Reports.** A sample is of the site that was named. One that nobody has used has no ratings,
-  // and nothing to try a draft on.
-  claim if @sites.get(query.code) is some(site) {
-    result == fit.take_sample(site, query.subject)
-  } else if query.subject is :draft(_) {
-    result is some(sample) and sample.gaugings.is_empty()
-  } else {
-    result is none
-  }
-
-  site = @sites.get(query.code) else return fit.take_sample(Site(), query.subject)
-  fit.take_sample(site, query.subject)
-}
-
-fn State.page(self, query: PageQuery) -> Page {
-  // **Listings.** A page has the site's own entries or ratings, in order, from just after those
-  // that were skipped. It counts all that are left, and is empty only if none are.
-  spec total = match query.listing {
-    :register => @register_at(query.code).size
-    :ratings => @ratings_at(query.code).size
-  }
-
-  claim result.remaining == max(total - query.skip, 0)
-  claim min(result.remaining, 1) <= result.items.size <= result.remaining
-  claim every at, item in result.items { @is_listed(query, query.skip + at + 1, item) }
-
-  site = @sites.get(query.code) else return Page { items: [], remaining: 0 }
-  match query.listing {
-    :register => {
-      rest = site.register[min(query.skip, site.register.size)..]
-      items = rest.first_items(entries_per_page).map(entry => Item.entry(entry))
-      Page { items, remaining: rest.size }
-    }
-    :ratings => {
-      rest = site.ratings[min(query.skip, site.ratings.size)..]
-
-      // A rating can have thousands of points, so it gets a page to itself.
-      items = rest.first_items(1).map(rating => Item.rating(query.skip + 1, rating))
-      Page { items, remaining: rest.size }
-    }
-  }
-}
-
-// Whether the item is the one with that number in the listing that the query names.
-spec fn State.is_listed(self, query: PageQuery, number: Int, item: Item) -> Bool {
-  match item {
-    :entry(entry) => query.listing is :register
-      and entry.number == number
-      and @register_at(query.code).get(number - 1) == entry
-    :rating(shown, rating) => query.listing is :ratings
-      and shown == number
-      and @ratings_at(query.code).get(number - 1) == rating
   }
 }

@@ -7,12 +7,14 @@ import server/rate
 import server/slots
 import server/state_machine
 import ./access { Caller, Staff }
+import ./engine { Engine }
 import ./fit { Sample }
 import ./memory
+import ./queries { Finding, Page, PageQuery, Query, ReportQuery }
 import ./replies
 import ./requests { Rejection }
 import ./site { Refusal }
-import ./state { Command, Engine, Finding, Page, PageQuery, Query, Receipt, ReportQuery, State }
+import ./state { Command, Receipt, State }
 import ./tallies
 import ./token_codes { TokenCodes }
 

@@ -1,6 +1,7 @@
 // The engine copies nothing that's larger than the room that it's given.
 import bytes
 import ./flat_ratings { at_second, flat_rating }
+import ./site { Exclusion, Measurement }
 
 type NameSize = Int where 1 <= it <= 255
 type CodeSize = Int where 1 <= it <= 64
@@ -48,17 +49,17 @@ test "a sample is refused if it may not fit, and is taken if there's ample room"
   state = state_with(filings)
   subject = each(Subject.rating(1), Subject.rating(2), Subject.draft(flat_rating(draft_start, 10)))
   query = ReportQuery { code: "AVON", subject }
-  sample = state.sample(query) else panic("the site has that rating")
+  sample = sample_of(state, query) else panic("the site has that rating")
   needed = sample.gaugings.sum(gauging => size_of(gauging) + gauging_place())
 
-  expect needed == 0 or state.look_up(:sample(query, needed - 1)) is :too_large
-  expect state.look_up(:sample(query, 2 * needed)).value == :sample(sample)
+  expect needed == 0 or look_up(state, :sample(query, needed - 1)) is :too_large
+  expect look_up(state, :sample(query, 2 * needed)).value == :sample(sample)
 }
 
 test "a rating that the site doesn't have isn't found, however little room there is" {
   state = state_with([Filed { name_size: 3, second: 1, excluder_size: none }])
   query = ReportQuery { code: SiteCode(each("AVON", "TAY")), subject: :rating(each(0, 3)) }
-  expect state.look_up(:sample(query, 0)) is :sample(none)
+  expect look_up(state, :sample(query, 0)) is :sample(none)
 }
 
 test "the tallies are refused if they may not fit, and are made if there's ample room" (
@@ -70,8 +71,8 @@ test "the tallies are refused if they may not fit, and are made if there's ample
   }
 
   place = size_of(Tally { code: "A", entries: 0, ratings: 0 }) - 16  // less its code's block
-  needed = state.tallies().sum(tally => size_of(tally) + place)
+  needed = tallies_of(state).sum(tally => size_of(tally) + place)
 
-  expect needed == 0 or state.look_up(:tallies(needed - 1)) is :too_large
-  expect state.look_up(:tallies(2 * needed)).value == :tallies(state.tallies())
+  expect needed == 0 or look_up(state, :tallies(needed - 1)) is :too_large
+  expect look_up(state, :tallies(2 * needed)).value == :tallies(tallies_of(state))
 }
