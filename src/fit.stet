@@ -3,12 +3,15 @@
 must only panic explicitly
 
 import ./grading { Percent }
-import ./ratings { Rating }
+import ./ratings { Period, Rating }
 import ./site { Entry, Exclusion, Measurement, Site }
 import ./summary { Summary }
 
 // What a report is about: one of the site's ratings, or a draft as if it were added now.
 pub type Subject = rating(number: Size) | draft(Rating)
+
+// A subject as the site stands now: its rating, that rating's number, and when it's in force.
+pub type Scope { rating_number: Size, rating: read Rating, period: Period }
 
 // An entry, without the assessment that it got when it was filed.
 pub data Gauging { number: Int, measurement: Measurement, exclusion: Exclusion? }
@@ -20,28 +23,21 @@ pub data Sample { rating_number: Size, rating: Rating, gaugings: List<Gauging> }
 pub data Row { entry: Entry, exclusion: Exclusion? }
 pub data Report { summary: Summary, rows: List<Row> }
 
-// The bytes that a gauging takes apart from its names', if half of its list is spare room.
-const gauging_memory = 256
-
-// Returns the most bytes that the gaugings of a sample take, without copying any.
-pub fn sample_memory(site: Site, subject: Subject) -> i128 {
-  period = match subject {
-    :rating(number) => {
-      rating = site.ratings.get(number - 1) else return 0
-      ratings.period_in_force(site.ratings, number, rating.start)
-    }
-    :draft(draft) => ratings.period_in_force(site.ratings, site.ratings.size + 1, draft.start)
+// Returns none if the site has no such rating.
+pub fn scope_of(site: Site, subject: Subject) -> Scope? {
+  match subject {
+    :rating(number) => scope_for(site, number, try site.ratings.get(number - 1))
+    :draft(draft) => scope_for(site, site.ratings.size + 1, draft)
   }
-
-  var total: i128 = 0
-  for entry in site.register {
-    if not period.has(entry.measurement.taken_at) { continue }
-    total += gauging_memory + entry.measurement.hydrographer.size
-    if site.exclusions.get(entry.number) is some(exclusion) { total += exclusion.excluded_by.size }
-  }
-
-  total
 }
+
+fn scope_for(site: Site, rating_number: Size, rating: Rating) -> Scope {
+  period = ratings.period_in_force(site.ratings, rating_number, rating.start)
+  Scope { rating_number, rating, period }
+}
+
+// Whether the entry belongs in the report.
+pub fn Scope.has(self, entry: Entry) -> Bool { @period.has(entry.measurement.taken_at) }
 
 // Returns none if the site has no such rating.
 pub fn take_sample(site: Site, subject: Subject) -> Sample? {
@@ -58,26 +54,16 @@ pub fn take_sample(site: Site, subject: Subject) -> Sample? {
 
   claim if result is some(sample) { is_sample_of(site, sample) }
 
-  match subject {
-    :rating(number) => sample_against(site, number, try site.ratings.get(number - 1))
-    :draft(draft) => sample_against(site, site.ratings.size + 1, draft)
-  }
-}
-
-fn sample_against(site: Site, rating_number: Size, rating: Rating) -> Sample {
-  claim result.rating_number == rating_number and result.rating == rating
-  claim is_sample_of(site, result)
-
-  period = ratings.period_in_force(site.ratings, rating_number, rating.start)
+  scope = try scope_of(site, subject)
   var gaugings = List<Gauging>()
   for entry in site.register {
     Entry { number, measurement, .. } = entry
-    if period.has(measurement.taken_at) {
+    if scope.has(entry) {
       gaugings.push(Gauging { number, measurement, exclusion: site.exclusions.get(number) })
     }
   }
 
-  Sample { rating_number, rating, gaugings }
+  Sample { rating_number: scope.rating_number, rating: scope.rating, gaugings }
 }
 
 // Whether it has each entry at whose time its rating is in force, once, and has nothing else.

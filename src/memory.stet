@@ -9,17 +9,6 @@ import server/config
 // A snapshot or a burst of requests soon gives its memory back, so a shortage has to last.
 const seconds_of_shortage = 3
 
-// The runtime lets a connection take this much, however little is left. See Split.calls.
-const least_room = 64 << 10
-
-// Returns how many bytes the engine may copy for one connection, which is what the runtime would
-// let that connection take for itself.
-pub fn room_for_copy() -> Int {
-  limit = runtime.read(:memory_limit) else return Int.max_value()
-  used = runtime.read(:memory) else return Int.max_value()
-  max(serving.may_hold(used, limit), least_room)
-}
-
 // Runs `serve` for as long as there's enough memory to answer, and fails if there isn't.
 pub fn serve_while_enough(serve: fn() -> Bool) -> Bool {
   if is_short() { fail shortage() }

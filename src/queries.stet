@@ -2,6 +2,7 @@
 // finding is of one instant. A panic here would end the server.
 must only panic explicitly
 
+import ./copies
 import ./fit { Sample, Subject }
 import ./ratings { Rating }
 import ./site { Entry, Site }
@@ -9,9 +10,8 @@ import ./state { State }
 import ./tallies { Tally }
 import ./units { SiteCode }
 
-// Each kind of query gets the finding of the same name. Nothing stops the engine from using up the
-// server's memory, so a query whose finding grows with the data says how many bytes it has room
-// for, and gets `too_large` if it would take more.
+// Each kind of query gets the finding of the same name. One whose finding grows with the data says
+// how many bytes it has room for, and gets `too_large` if that would take more.
 pub type Query = page(PageQuery) | sample(ReportQuery, room: Int) | tallies(room: Int)
 pub type Finding = page(Page) | sample(Sample?) | tallies(List<Tally>) | too_large
 
@@ -30,18 +30,15 @@ pub type Item = entry(Entry) | rating(number: Int, rating: Rating)
 // Other callers wait while the engine copies a page, so pages are small.
 const entries_per_page = 256
 
-// The bytes that a tally takes apart from its code's, if half of its list is spare room.
-const tally_memory = 128
-
 pub fn look_up(state: State, query: Query) -> Frozen<Finding> {
   claim result.value == match query {
     :page(asked) => Finding.page(page_of(state, asked))
-    :sample(asked, room) => if sample_memory(state, asked) <= room {
+    :sample(asked, room) => if copies.sample_fits(state, asked.code, asked.subject, room) {
       :sample(sample_of(state, asked))
     } else {
       :too_large
     }
-    :tallies(room) => if tallies_memory(state) <= room {
+    :tallies(room) => if copies.tallies_fit(state, room) {
       :tallies(tallies_of(state))
     } else {
       :too_large
@@ -50,22 +47,11 @@ pub fn look_up(state: State, query: Query) -> Frozen<Finding> {
 
   Frozen.of(match query {
     :page(asked) => Finding.page(page_of(state, asked))
-    :sample(asked, room) if sample_memory(state, asked) <= room => :sample(sample_of(state, asked))
-    :tallies(room) if tallies_memory(state) <= room => :tallies(tallies_of(state))
+    :sample(asked, room) if copies.sample_fits(state, asked.code, asked.subject, room) =>
+      :sample(sample_of(state, asked))
+    :tallies(room) if copies.tallies_fit(state, room) => :tallies(tallies_of(state))
     :sample(_, _) | :tallies(_) => :too_large
   })
-}
-
-// Returns the most bytes that the tallies take, without making them.
-fn tallies_memory(state: State) -> Int {
-  var total = 0
-  for code, _ in state.sites { total += tally_memory + code.size }
-  total
-}
-
-fn sample_memory(state: State, query: ReportQuery) -> i128 {
-  site = state.sites.get(query.code) else return 0
-  fit.sample_memory(site, query.subject)
 }
 
 // Any filing or rating can change these, so they can't be read in pages.

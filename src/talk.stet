@@ -7,9 +7,9 @@ import server/rate
 import server/slots
 import server/state_machine
 import ./access { Caller, Staff }
+import ./copies
 import ./engine { Engine }
 import ./fit { Sample }
-import ./memory
 import ./queries { Finding, Page, PageQuery, Query, ReportQuery }
 import ./replies
 import ./requests { Rejection }
@@ -204,7 +204,7 @@ fn read_sample(query: ReportQuery) -> Sample? {
     ) returned :sample(found) and found == result
   }
 
-  match state_machine.look_up(Engine, :sample(query, memory.room_for_copy())) {
+  match state_machine.look_up(Engine, :sample(query, copies.room_now())) {
     :sample(sample) => sample
     :too_large => fail reset_for_memory()
     :page(_) | :tallies(_) => panic("that asked for a sample")
@@ -317,7 +317,7 @@ fn write_sites(token_codes: TokenCodes) -> Frozen<Text>? {
     every tally in given { not token_codes.is_any_in(tally.code) }
   }
 
-  finding = state_machine.look_up(Engine, :tallies(memory.room_for_copy()))
+  finding = state_machine.look_up(Engine, :tallies(copies.room_now()))
   if finding is :too_large { fail reset_for_memory() }
   :tallies(found) = finding else panic("that asked for tallies")
   cores.compute(() => Frozen.of(replies.sites_text(tallies.listed(found, token_codes))))
