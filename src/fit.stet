@@ -20,8 +20,8 @@ pub data Gauging { number: Int, measurement: Measurement, exclusion: Exclusion? 
 pub data Sample { rating_number: Size, rating: Rating, gaugings: List<Gauging> }
 
 // The entry is assessed against the report's rating.
-pub data Row { entry: Entry, exclusion: Exclusion? }
-pub data Report { summary: Summary, rows: List<Row> }
+pub data Line { entry: Entry, exclusion: Exclusion? }
+pub data Report { summary: Summary, lines: List<Line> }
 
 // Returns none if the site has no such rating.
 pub fn scope_of(site: Site, subject: Subject) -> Scope? {
@@ -98,20 +98,20 @@ spec fn has_number(gaugings: [Gauging], number: Int) -> Bool {
 }
 
 pub fn report(sample: Sample) -> Report {
-  // **Rows.** There's one for each gauging, in order of time, with ties in order of number.
-  claim is_permutation(result.rows, sample.gaugings.map(gauging => assess_afresh(sample, gauging)))
-  claim every later in 0..result.rows.size {
+  // **Lines.** There's one for each gauging, in order of time, with ties in order of number.
+  claim is_permutation(result.lines, sample.gaugings.map(gauging => assess_afresh(sample, gauging)))
+  claim every later in 0..result.lines.size {
     every earlier in 0..later {
-      is_in_order(result.rows[earlier].entry, result.rows[later].entry)
+      is_in_order(result.lines[earlier].entry, result.lines[later].entry)
     }
   }
 
-  // **Figures** are those of the rows that count, in that order.
-  claim result.summary == summary.summarize(result.rows.filter_map(counted_percentage))
+  // **Figures** are those of the lines that count, in that order.
+  claim result.summary == summary.summarize(result.lines.filter_map(counted_percentage))
 
-  var rows = sample.gaugings.map(gauging => assess_afresh(sample, gauging))
-  rows.sort_by(row => (row.entry.measurement.taken_at, row.entry.number))
-  Report { summary: summary.summarize(rows.filter_map(counted_percentage)), rows }
+  var lines = sample.gaugings.map(gauging => assess_afresh(sample, gauging))
+  lines.sort_by(line => (line.entry.measurement.taken_at, line.entry.number))
+  Report { summary: summary.summarize(lines.filter_map(counted_percentage)), lines }
 }
 
 spec fn is_in_order(earlier: Entry, later: Entry) -> Bool {
@@ -120,7 +120,7 @@ spec fn is_in_order(earlier: Entry, later: Entry) -> Bool {
       and earlier.number <= later.number)
 }
 
-fn assess_afresh(sample: Sample, gauging: Gauging) -> Row {
+fn assess_afresh(sample: Sample, gauging: Gauging) -> Line {
   spec filed = gauging.measurement
   claim result.entry.number == gauging.number and result.entry.measurement == filed
   claim result.exclusion == gauging.exclusion
@@ -131,20 +131,20 @@ fn assess_afresh(sample: Sample, gauging: Gauging) -> Row {
   assessment = ratings.assess_against(
     sample.rating_number, sample.rating, measurement.stage, measurement.discharge,
   )
-  Row { entry: Entry { number, measurement, assessment }, exclusion }
+  Line { entry: Entry { number, measurement, assessment }, exclusion }
 }
 
-// Returns none unless the row counts.
-fn counted_percentage(row: Row) -> Percent? {
-  claim if row.exclusion is not none { result is none }
-  claim if row.exclusion is none {
-    match row.entry.assessment {
+// Returns none unless the line counts.
+fn counted_percentage(line: Line) -> Percent? {
+  claim if line.exclusion is not none { result is none }
+  claim if line.exclusion is none {
+    match line.entry.assessment {
       :unrated | :off_curve(_) => result is none
       :graded(_, comparison) => result == comparison.difference
     }
   }
 
-  if row.exclusion is none and row.entry.assessment is :graded(_, comparison) {
+  if line.exclusion is none and line.entry.assessment is :graded(_, comparison) {
     comparison.difference
   } else {
     none

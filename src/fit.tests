@@ -17,7 +17,7 @@ fn fit_of(site: Site, number: Size) -> Report {
   report(take_sample(site, :rating(number)) else panic("the site has that rating"))
 }
 
-fn Report.numbers(self) -> List<Int> { @rows.map(row => row.entry.number) }
+fn Report.numbers(self) -> List<Int> { @lines.map(line => line.entry.number) }
 
 test "a report runs from its rating's start until the next one's, by time and then by number" {
   site = site_with([20, 19, 10, 9, 19, 10], [flat_rating(20, 100), flat_rating(10, 100)])
@@ -28,14 +28,14 @@ test "a report runs from its rating's start until the next one's, by time and th
 
 test "a correction takes all of a rating's entries, and assesses them afresh" {
   site = site_with([10, 11], [flat_rating(10, 100), flat_rating(10, 104)])
-  expect fit_of(site, 1).rows.is_empty()
+  expect fit_of(site, 1).lines.is_empty()
   expect fit_of(site, 2).summary == Summary { counted: 2, bias: 0, scatter: 0, run: 0 }
 }
 
 test "an entry that's excluded is listed, but neither counts nor stops a run" {
   var site = site_with([10, 11, 12], [flat_rating(10, 100)])
   exclusion = site.exclude(2, Exclusion { reason: :ice, excluded_by: "olga" })
-  expect fit_of(site, 1).rows.map(row => row.exclusion) == [none, exclusion, none]
+  expect fit_of(site, 1).lines.map(line => line.exclusion) == [none, exclusion, none]
   expect fit_of(site, 1).summary == Summary { counted: 2, bias: 4, scatter: 4, run: 2 }
 }
 

@@ -1,5 +1,5 @@
 // Writes the lines of replies. README.md describes the protocol.
-import ./fit { Report, Row }
+import ./fit { Report, Line }
 import ./grading { Percent }
 import ./queries { Item }
 import ./ratings { Assessment, Rating }
@@ -34,8 +34,8 @@ pub fn item_line(item: Item) -> Text {
 
 pub fn report_text(report: Report) -> Text {
   Summary { counted, bias, scatter, run } = report.summary
-  var text = "OK {report.rows.size} {counted} {percent_word(bias)} {percent_word(scatter)} {run}\n"
-  for row in report.rows { text.add(row_line(row)) }
+  var text = "OK {report.lines.size} {counted} {percent_word(bias)} {percent_word(scatter)} {run}\n"
+  for line in report.lines { text.add(report_line(line)) }
   text
 }
 
@@ -49,9 +49,9 @@ pub fn sites_text(tallies: [Tally]) -> Text {
   text
 }
 
-fn row_line(row: Row) -> Text {
-  ending = if row.exclusion is some(exclusion) { exclusion_words(exclusion) } else { "- -" }
-  "{entry_words(row.entry)} {ending}\n"
+fn report_line(line: Line) -> Text {
+  ending = if line.exclusion is some(exclusion) { exclusion_words(exclusion) } else { "- -" }
+  "{entry_words(line.entry)} {ending}\n"
 }
 
 fn rating_line(number: Int, rating: Rating) -> Text {
