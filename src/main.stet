@@ -9,6 +9,7 @@ import server/config
 import server/listener
 import server/state_machine
 import ./access { Staff }
+import ./admission
 import ./engine { Engine }
 import ./memory
 import ./queries
@@ -28,10 +29,10 @@ fn serve(address: net.Address, staff: Staff) {
     () => listener.serve(
       address.host,
       address.port,
-      talk.options,
+      admission.options,
       port => Console.line("listening on {address.line_with_port(port)}"),
-      connection => talk.handle_connection(edit connection, staff),
-      talk.send_goodbye,
+      connection => admission.handle_connection(edit connection, staff),
+      admission.send_goodbye,
     )
   )
   if not has_listened { fail config.exit_error(1, "the listener didn't start") }

@@ -1,5 +1,5 @@
 // Writes the lines of replies. README.md describes the protocol.
-import ./fit { Report, Line }
+import ./fit { Line, Report }
 import ./grading { Percent }
 import ./queries { Item }
 import ./ratings { Assessment, Rating }

@@ -22,6 +22,7 @@ pub type Rejection =
   | bad_reason
   | office_only
 
+pub const max_line_size = 64 << 10  // A rating of a few thousand points fits.
 pub const max_sign_in_size = 1 << 10
 pub const max_token_size = max_sign_in_size - "AUTH ".size
 

@@ -1,12 +1,10 @@
-// Handles one connection. A reply only tells of what's safely on disk.
+// Answers the requests of a caller who has signed in. A reply only tells of what's safely on disk.
 import cores
 import error
-import net
 import server/listener
-import server/rate
 import server/slots
 import server/state_machine
-import ./access { Caller, Staff }
+import ./access { Caller }
 import ./copies
 import ./engine { Engine }
 import ./fit { Sample }
@@ -18,49 +16,14 @@ import ./state { Command, Receipt, State }
 import ./tallies
 import ./token_codes { TokenCodes }
 
-const max_line_size = 64 << 10  // A rating of a few thousand points fits.
-
-pub const options: listener.Options = listener.Options {
-  idle_timeout: 5m,
-  request_read_timeout: 2m,
-  shutdown_timeout: 4s,
-  memory_per_connection: 4 * max_line_size,
-}
-
-pub fn handle_connection(edit connection: listener.Connection, staff: Staff) {
-  if sign_in(edit connection, staff) is some(caller) {
-    // The name's place is freed however this ends, even if the task is stopped for lack of memory.
-    places = slots.Limit { name: "sign-ins", max_per_key: max(room_for_connections() / 2, 1) }
-    served = slots.try_run(places, caller.name, () => {
-      connection.send("OK {caller.name}\n")
-      answer_requests(edit connection, caller, staff.token_codes)
-    })
-
-    if served is none { connection.send("ERR try_again\n") }
-  }
-
-  connection.flush()
-  limit_lingering(connection.socket)
-}
-
-fn room_for_connections() -> Int { options.effective_max_connections() }
-
-// After the last reply, the listener goes on reading while the client sends, so that the reply
-// isn't lost in a reset. That holds a slot, which no name is charged for. So only an eighth of the
-// slots can be used in that way, and any further connection is closed at once.
-fn limit_lingering(socket: net.Conn) {
-  longest = 4 * options.close_wait
-  lingering = rate.Rate { name: "lingering", n: room_for_connections() / 8, per: longest }
-  if not rate.spend(lingering, "all", 1) {
-    Net.shutdown(socket)
-    Net.close(socket)
-  }
-}
-
-fn answer_requests(edit connection: listener.Connection, caller: Caller, token_codes: TokenCodes) {
+pub fn answer_requests(
+  edit connection: listener.Connection,
+  caller: Caller,
+  token_codes: TokenCodes,
+) {
   loop {
     connection.mark_idle()  // A shutdown doesn't wait for a connection that is between requests.
-    line = connection.read_line(max_line_size)
+    line = connection.read_line(requests.max_line_size)
     respond(edit connection, caller, token_codes, line) catch e {
       match e {
         Rejection(reason) => {
@@ -78,24 +41,6 @@ fn answer_requests(edit connection: listener.Connection, caller: Caller, token_c
       }
     }
   }
-}
-
-// Reads the connection's first line. Unless it has a valid token, refuses it and returns none.
-fn sign_in(edit connection: listener.Connection, staff: Staff) -> Caller? {
-  connection.mark_idle()
-  line = connection.read_line(requests.max_sign_in_size)
-  token = requests.parse_sign_in(line) else {
-    connection.send("ERR sign_in_first\n")
-    return none
-  }
-
-  match staff.sign_in(connection.socket, token) {
-    :valid(caller) => return caller
-    :invalid => connection.send("ERR bad_token\n")
-    :try_later => connection.send("ERR try_again\n")
-  }
-
-  none
 }
 
 fn respond(
@@ -321,15 +266,4 @@ fn write_sites(token_codes: TokenCodes) -> Frozen<Text>? {
   if finding is :too_large { fail reset_for_memory() }
   :tallies(found) = finding else panic("that asked for tallies")
   cores.compute(() => Frozen.of(replies.sites_text(tallies.listed(found, token_codes))))
-}
-
-// The listener calls this whenever a connection ends, unless handle_connection returned normally.
-pub fn send_goodbye(socket: net.Conn, reason: listener.EndReason) {
-  match reason {
-    :too_long => {
-      _ = Net.write(socket, "ERR line_too_long\n")
-      limit_lingering(socket)
-    }
-    :full | :draining | :idle | :stopped(_) | :closed | :aborted => {}
-  }
 }
