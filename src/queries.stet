@@ -13,7 +13,12 @@ import ./units { SiteCode }
 // Each kind of query gets the finding of the same name. One whose finding grows with the data says
 // how many bytes it has room for, and gets `too_large` if that would take more.
 pub type Query = page(PageQuery) | sample(ReportQuery, room: Int) | tallies(room: Int)
-pub type Finding = page(Page) | sample(Sample?) | tallies(List<Tally>) | too_large
+
+pub type Finding =
+  | page(Page)
+  | sample(Sample?)
+  | tallies(Frozen<List<Tally>>)  // frozen so that it can be taken from here without a copy
+  | too_large
 
 // Asks for all that a report needs. Any command can change a report, so it can't be read in pages.
 pub data ReportQuery { code: SiteCode, subject: Subject }
@@ -39,7 +44,7 @@ pub fn look_up(state: State, query: Query) -> Frozen<Finding> {
       :too_large
     }
     :tallies(room) => if copies.tallies_fit(state, room) {
-      :tallies(tallies_of(state))
+      :tallies(Frozen.of(tallies_of(state)))
     } else {
       :too_large
     }
@@ -49,7 +54,7 @@ pub fn look_up(state: State, query: Query) -> Frozen<Finding> {
     :page(asked) => Finding.page(page_of(state, asked))
     :sample(asked, room) if copies.sample_fits(state, asked.code, asked.subject, room) =>
       :sample(sample_of(state, asked))
-    :tallies(room) if copies.tallies_fit(state, room) => :tallies(tallies_of(state))
+    :tallies(room) if copies.tallies_fit(state, room) => :tallies(Frozen.of(tallies_of(state)))
     :sample(_, _) | :tallies(_) => :too_large
   })
 }

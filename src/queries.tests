@@ -74,5 +74,5 @@ test "the tallies are refused if they may not fit, and are made if there's ample
   needed = tallies_of(state).sum(tally => size_of(tally) + place)
 
   expect needed == 0 or look_up(state, :tallies(needed - 1)) is :too_large
-  expect look_up(state, :tallies(2 * needed)).value == :tallies(tallies_of(state))
+  expect look_up(state, :tallies(2 * needed)).value == :tallies(Frozen.of(tallies_of(state)))
 }

@@ -5,14 +5,12 @@ import server/listener
 import server/slots
 import server/state_machine
 import ./access { Caller }
-import ./copies
-import ./engine { Engine }
-import ./fit { Sample }
-import ./queries { Finding, Page, PageQuery, Query, ReportQuery }
+import ./engine { execute, read_page, read_sample, read_tallies }
+import ./fit
+import ./queries { PageQuery, ReportQuery }
 import ./replies
 import ./requests { Rejection }
 import ./site { Refusal }
-import ./state { Command, Receipt, State }
 import ./tallies
 import ./token_codes { TokenCodes }
 
@@ -114,54 +112,6 @@ fn respond(
   }
 }
 
-fn execute(command: Command) -> Receipt {
-  claim before state_machine.execute<State, Command, Query, Receipt>(_, given) {
-    identical(given, command)
-  }
-
-  claim if succeeds {
-    last state_machine.execute<State, Command, Query, Receipt>(_, _) returned receipt
-      and identical(receipt, result)
-  }
-
-  claim never uses state_machine.call_all except [state_machine.execute]
-
-  state_machine.execute(Engine, command)
-}
-
-fn read_page(query: PageQuery) -> Page {
-  claim before state_machine.look_up<State, Command, Query, Receipt>(_, given) {
-    given == :page(query)
-  }
-
-  :page(page) = state_machine.look_up(Engine, :page(query)) else panic("that asked for a page")
-  page
-}
-
-fn read_sample(query: ReportQuery) -> Sample? {
-  claim before state_machine.look_up<State, Command, Query, Receipt>(_, given) {
-    given is :sample(asked, _) and asked == query
-  }
-
-  claim if succeeds {
-    last state_machine.look_up<State, Command, Query, Receipt, Refusal, Frozen<Finding>>(
-      _, _,
-    ) returned :sample(found) and found == result
-  }
-
-  match state_machine.look_up(Engine, :sample(query, copies.room_now())) {
-    :sample(sample) => sample
-    :too_large => fail reset_for_memory()
-    :page(_) | :tallies(_) => panic("that asked for a sample")
-  }
-}
-
-// The connection ends as it would if it had run out of memory itself.
-fn reset_for_memory() -> listener.EndReason {
-  Log.line("too little memory for a report or the list of sites, so its connection is reset")
-  :aborted
-}
-
 // Sends a count, and then that many lines. It holds one page at a time, however long the listing
 // is, and leaves out whatever is added after the first page was read.
 fn send_listing(edit connection: listener.Connection, query: PageQuery) {
@@ -253,17 +203,13 @@ fn send_sites(edit connection: listener.Connection, token_codes: TokenCodes) {
 fn write_sites(token_codes: TokenCodes) -> Frozen<Text>? {
   claim state_machine.look_up.calls.size == 1
   claim before replies.sites_text(given) {
-    last state_machine.look_up<State, Command, Query, Receipt, Refusal, Frozen<Finding>>(
-      _, _,
-    ) returned :tallies(found) and given == tallies.listed(found, token_codes)
+    last read_tallies returned found and given == tallies.listed(found.value, token_codes)
   }
 
   claim before replies.sites_text(given) {
     every tally in given { not token_codes.is_any_in(tally.code) }
   }
 
-  finding = state_machine.look_up(Engine, :tallies(copies.room_now()))
-  if finding is :too_large { fail reset_for_memory() }
-  :tallies(found) = finding else panic("that asked for tallies")
-  cores.compute(() => Frozen.of(replies.sites_text(tallies.listed(found, token_codes))))
+  found = read_tallies()
+  cores.compute(() => Frozen.of(replies.sites_text(tallies.listed(found.value, token_codes))))
 }
