@@ -70,11 +70,13 @@ fn respond(
     last requests.parse(_, line) returned :list(asked) and asked == query
   }
 
-  claim before send_report(_, query) {
+  claim before write_report(query) {
     last requests.parse(_, line) returned :report(asked) and identical(asked, query)
   }
 
-  claim before send_sites(_, _) { last requests.parse(_, line) returned :sites }
+  claim before write_sites(given) {
+    last requests.parse(_, line) returned :sites and identical(given, token_codes)
+  }
 
   claim if fails Rejection(_) { execute never called }
 
@@ -82,13 +84,30 @@ fn respond(
   claim requests.parse(_, line) called
   claim after requests.parse(_, _) returned asked {
     if caller.is_office or asked is :command(:file(_, _)) {
-      execute called or send_listing called or send_report called or send_sites called
+      execute called or send_listing called or send_in_turn called
     }
   }
 
   // **Reports** change nothing, and nor does the list of sites.
   claim if requests.parse(_, _) returned :report(_) { execute never called }
   claim if requests.parse(_, _) returned :sites { execute never called }
+
+  // Either is sent just as it was written.
+  claim before listener.Connection.send(_, reply) {
+    if requests.parse(_, _) returned :report(_) {
+      state_machine.look_up called
+        and last write_report returned some(text)
+        and reply == text.value.bytes
+    }
+  }
+
+  claim before listener.Connection.send(_, reply) {
+    if requests.parse(_, _) returned :sites {
+      state_machine.look_up called
+        and last write_sites returned some(text)
+        and reply == text.value.bytes
+    }
+  }
 
   // **Receipts.** A command is only answered with the receipt that the engine gave for it.
   claim before listener.Connection.send(_, reply) {
@@ -107,8 +126,8 @@ fn respond(
       connection.flush()  // Otherwise it's held back while a later request waits for the disk.
     }
     :list(query) => send_listing(edit connection, query)
-    :report(query) => send_report(edit connection, query)
-    :sites => send_sites(edit connection, token_codes)
+    :report(query) => send_in_turn(edit connection, "the report", () => write_report(query))
+    :sites => send_in_turn(edit connection, "the list of sites", () => write_sites(token_codes))
   }
 }
 
@@ -156,17 +175,16 @@ fn send_listing(edit connection: listener.Connection, query: PageQuery) {
   }
 }
 
-// Reports are written one at a time. Otherwise a burst of them would have the engine make all their
-// samples at once, while the tablets waited. A slow reader doesn't keep its turn.
-fn send_report(edit connection: listener.Connection, query: ReportQuery) {
-  claim before listener.Connection.send(_, _) { state_machine.look_up called }
-  claim before write_report(asked) { asked == query }
-  claim before listener.Connection.send(_, reply) {
-    last write_report returned some(text) and reply == text.value.bytes
-  }
-
-  some(some(text)) = slots.run_when_free("reports", () => 1, forever, () => write_report(query))
-    else fail error.new(503, "the report was canceled")
+// Reports and lists of the sites are written one at a time, in one queue. Otherwise a burst of them
+// would have the engine make all their copies at once, while the tablets waited. A slow reader
+// doesn't keep its turn. `write` returns none if it's canceled.
+fn send_in_turn<E>(
+  edit connection: listener.Connection,
+  what: Literal,
+  write: fn() -> Frozen<Text>? fails E,
+) {
+  some(some(text)) = slots.run_when_free("reports", () => 1, forever, () => write())
+    else fail error.new(503, "{what} was canceled")
   connection.send(text.value)
 }
 
@@ -179,23 +197,6 @@ fn write_report(query: ReportQuery) -> Frozen<Text>? {
 
   sample = read_sample(query) else fail Refusal.not_found
   cores.compute(() => Frozen.of(replies.report_text(fit.report(sample))))
-}
-
-// The list takes its turn with the reports, since the engine has to copy something from every site.
-fn send_sites(edit connection: listener.Connection, token_codes: TokenCodes) {
-  claim before listener.Connection.send(_, _) { state_machine.look_up called }
-  claim before write_sites(given) { identical(given, token_codes) }
-  claim before listener.Connection.send(_, reply) {
-    last write_sites returned some(text) and reply == text.value.bytes
-  }
-
-  some(some(text)) = slots.run_when_free(
-    "reports",
-    () => 1,
-    forever,
-    () => write_sites(token_codes),
-  ) else fail error.new(503, "the list of sites was canceled")
-  connection.send(text.value)
 }
 
 // Like a report, the list comes from one read, and is worked out on another thread. Returns none if
