@@ -16,7 +16,6 @@
 13. A server that's running never falls silent for lack of memory. It goes on answering, or it exits and says why. A report or a list of sites that's short of memory resets only the connection that asked for it.
 
 ## Other rules
-- Of two ratings with the same start, the one that was added later is in force.
 - A measurement can't be corrected or withdrawn, and isn't refused for being dated in the future.
 - `INCLUDE` keeps no record of the exclusion that it undoes, or of who undid it.
 - A request's words are checked first, then that its sender may make it, and then that the site has its number. So `EXCLUDE` with a bad reason gets `ERR bad_reason` even if there's no such entry.
@@ -26,7 +25,7 @@
 - A time is kept to the microsecond, and anything finer is dropped.
 - A site begins with its first rating or measurement. One that nobody has used has an empty register and no ratings.
 - A request is never refused because its site's code is a token, since the answer would let a caller test guesses. `SITES` lists that site once the token has been replaced.
-- A log that has lost its end still starts, since the server has to come back by itself after a power cut. It gives any lost numbers out again. The server logs the loss, unless the cut is exactly at the end of a record.
+- A log that has lost its end still starts, since the server has to come back by itself after a power cut. The server logs the loss, unless the cut is exactly at the end of a record.
 - A listing shows the site as it was when the listing began. If it can't be finished, the connection is reset, though a server that's killed may not reset it.
 - A connection is closed after five minutes of silence, or if one request takes over two minutes to arrive.
 - After its last reply, a connection has up to 8 seconds to finish sending. In any 8 seconds, at most an eighth of the server's room for connections is given that time. Any more are closed at once, so a client that's still sending may get a reset in place of that reply.
